@@ -1,0 +1,20 @@
+// Short ways to write the values that tests need.
+import time { DayNumber }
+import ./terms { Copies, License, Period, Run }
+
+// A license for the picture "beach" in German print.
+pub fn license(first: DayNumber, last: DayNumber, limit: Copies? = none) -> License {
+  License {
+    id: "L",
+    picture: "beach",
+    countries: :only(["DE"]),
+    media: :only(["print"]),
+    period: Period { first, last },
+    limit,
+  }
+}
+
+// A run in German print.
+pub fn run(first: DayNumber, last: DayNumber, copies: Copies) -> Run {
+  Run { country: "DE", medium: "print", period: Period { first, last }, copies }
+}

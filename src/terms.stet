@@ -1,0 +1,57 @@
+// What a license permits, and what an ad asks of it.
+import time { DayNumber }
+
+pub type Copies = Int where it >= 0
+
+// Both of these days are included.
+pub data Period { first: DayNumber, last: DayNumber } where first <= last
+
+pub fn Period.days(self) -> Int { @last - @first + 1 }
+
+pub spec fn Period.has(self, day: Int) -> Bool { @first <= day <= @last }
+
+// The countries or the media of a license.
+pub type Scope = unrestricted | only(List<Text>)
+
+pub fn Scope.has(self, name: Text) -> Bool {
+  match self {
+    :unrestricted => true
+    :only(names) => names.has(name)
+  }
+}
+
+// Some copies of an ad, in one country and one medium.
+pub data Run { country: Text, medium: Text, period: Period, copies: Copies }
+
+pub data License {
+  id: Text,
+  picture: Text,
+  countries: Scope,
+  media: Scope,
+  period: Period,
+  limit: Copies?,  // This is none if the copies are unlimited.
+}
+
+// The meaning of a license, for claims: whether it lets the picture appear there on that day.
+pub spec fn License.allows(self, picture: Text, country: Text, medium: Text, day: Int) -> Bool {
+  @picture == picture
+    and (if @countries is :only(countries) { countries.has(country) })
+    and (if @media is :only(media) { media.has(medium) })
+    and @period.has(day)
+}
+
+// Whether the license is for this picture in the run's country and medium, whatever the dates.
+pub fn License.applies_to(self, picture: Text, run: Run) -> Bool {
+  @picture == picture and @countries.has(run.country) and @media.has(run.medium)
+}
+
+// Whether this license alone permits the whole run, if it has enough copies left.
+pub fn License.permits(self, picture: Text, run: Run) -> Bool {
+  claim result == every day in run.period.first..=run.period.last {
+    @allows(picture, run.country, run.medium, day)
+  }
+
+  @applies_to(picture, run)
+    and @period.first <= run.period.first
+    and run.period.last <= @period.last
+}
