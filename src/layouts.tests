@@ -1,0 +1,33 @@
+// Each row has a layout's name, its pictures and its layouts.
+fn layouts_of(rows: [(Str, Str, Str)]) -> Layouts {
+  Layouts.new(Map.of(rows, ((name, pictures, layouts)) => {
+    (Text(name), Layout { pictures: names_in(pictures), layouts: names_in(layouts) })
+  }))
+}
+
+fn names_in(text: Str) -> List<Text> { text.words().map(word => Text(word)) }
+
+test "pictures are found inside composites, and each is listed once" {
+  layouts = layouts_of([
+    ("poster", "logo", "left right"),
+    ("left", "", "collage"),
+    ("right", "logo", "collage"),
+    ("collage", "beach", ""),
+    ("other", "city", ""),
+  ])
+  pictures = try layouts.pictures_in("poster")
+  expect pictures.map(picture => "{picture.id} in {picture.found_in}")
+    == ["logo in poster", "beach in collage"]
+}
+
+test "a layout with no pictures differs from one that doesn't exist" {
+  layouts = layouts_of([("words", "", "")])
+  expect layouts.pictures_in("words") is some([])
+  expect layouts.pictures_in("typo") is none
+}
+
+test "a layout can't contain an unknown layout, or itself" {
+  expect layouts_of([("a", "", "b")]) fails LayoutError.undefined("a", "b")
+  expect layouts_of([("a", "", "a")]) fails LayoutError.cycle(["a"])
+  expect layouts_of([("a", "", "b"), ("b", "", "a")]) fails LayoutError.cycle([_, _])
+}
