@@ -1,10 +1,14 @@
-// Divides a run of an ad wherever the licenses for one of its pictures change.
+// Divides a placement into uses, wherever the licenses for one of its pictures change.
 import time { DayNumber }
 import ./catalog { Catalog }
+import ./layouts { Picture }
 import ./terms { Copies, Period, Run }
 
-// A stretch of a run, and the licenses that each permit all of it.
-pub data Part { run: Run, licenses: List<Size> }
+// A booked ad, with all the pictures in its layout.
+pub data Placement { id: Text, campaign: Text, pictures: List<Picture>, runs: List<Run> }
+
+// One picture during a stretch of a run, and the licenses that each permit all of that stretch.
+pub data Use { picture: Picture, run: Run, licenses: List<Size> }
 
 // How many of the run's copies go out before that day. They're spread evenly, rounding toward the
 // start. A day's share depends only on the run, so it's the same wherever the run is divided.
@@ -41,17 +45,26 @@ fn last_unchanged_day(
   last
 }
 
-// Returns the parts in order of their dates.
-pub fn divide(catalog: Catalog, picture: Text, run: Run) -> List<Part> {
+// Returns the picture's uses in one run, in order of their dates.
+fn divide(catalog: Catalog, picture: Picture, run: Run) -> List<Use> {
   applicable =
-    catalog.for_picture(picture).filter(at => catalog.licenses[at].applies_to(picture, run))
-  var parts = List<Part>(), first = run.period.first
+    catalog.for_picture(picture.id).filter(at => catalog.licenses[at].applies_to(picture.id, run))
+  var uses = List<Use>(), first = run.period.first
   loop {
     last = last_unchanged_day(catalog, applicable, first, run.period.last)
-    piece = stretch(run, first, last)
-    licenses = applicable.filter(at => catalog.licenses[at].permits(picture, piece))
-    parts.push(Part { run: piece, licenses })
-    if last == run.period.last { return parts }
+    part = stretch(run, first, last)
+    licenses = applicable.filter(at => catalog.licenses[at].permits(picture.id, part))
+    uses.push(Use { picture, run: part, licenses })
+    if last == run.period.last { return uses }
     first = last + 1
   }
+}
+
+pub fn uses_of(catalog: Catalog, placement: Placement) -> List<Use> {
+  var uses = List<Use>()
+  for picture in placement.pictures {
+    for run in placement.runs { uses.append(divide(catalog, picture, run)) }
+  }
+
+  uses
 }

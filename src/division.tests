@@ -1,9 +1,9 @@
-import ./samples { license, run }
+import ./samples { license, picture, placement, run }
 import ./terms { License }
 
 // Describes each part by its days, its copies and its licenses.
 fn parts_of(licenses: List<License>, whole: Run) -> List<Text> {
-  divide(Catalog(licenses), "beach", whole).map(part => {
+  divide(Catalog(licenses), picture("beach"), whole).map(part => {
     "{part.run.period.first}-{part.run.period.last} {part.run.copies} {part.licenses}"
   })
 }
@@ -30,6 +30,12 @@ test "copies that don't divide evenly go out early" {
 
 test "the most copies can be divided over the longest run" {
   longest = run(-719_528, 2_932_896, Int.max_value())
-  parts = divide(Catalog([license(0, 0)]), "beach", longest)
+  parts = divide(Catalog([license(0, 0)]), picture("beach"), longest)
   expect parts.size == 3 and parts.sum(part => part.run.copies) == Int.max_value()
+}
+
+test "every picture of a placement is used in every run" {
+  ad = placement("beach city", [run(1, 10, 100), run(21, 30, 7)])
+  expect uses_of(Catalog([license(1, 5)]), ad).map(use => "{use.picture.id} {use.run.copies}")
+    == ["beach 50", "beach 50", "beach 7", "city 100", "city 7"]
 }

@@ -1,5 +1,7 @@
 // Short ways to write the values that tests need.
 import time { DayNumber }
+import ./division { Placement }
+import ./layouts { Picture }
 import ./terms { Copies, License, Period, Run }
 
 // A license for the picture "beach" in German print.
@@ -17,4 +19,11 @@ pub fn license(first: DayNumber, last: DayNumber, limit: Copies? = none) -> Lice
 // A run in German print.
 pub fn run(first: DayNumber, last: DayNumber, copies: Copies) -> Run {
   Run { country: "DE", medium: "print", period: Period { first, last }, copies }
+}
+
+pub fn picture(id: Str) -> Picture { Picture { id, found_in: "poster" } }
+
+// `pictures` has their ids, with spaces between.
+pub fn placement(pictures: Str, runs: List<Run>) -> Placement {
+  Placement { id: "P", campaign: "Spring", pictures: pictures.words().map(id => picture(id)), runs }
 }
