@@ -55,6 +55,11 @@ pub fn Sharing.pool_for(edit self, licenses: List<Size>) -> PoolId {
   pool
 }
 
+// Returns the license to name for a use that needs permission, but no copies.
+pub fn Sharing.preferred_license(self, pool: PoolId) -> Size? {
+  @links[try @pools[pool].links.first()].license
+}
+
 // Reserves as many of the wanted copies as can fit, and returns how many that is.
 pub fn Sharing.reserve(edit self, pool: PoolId, wanted: Copies) -> Copies {
   var missing = wanted
