@@ -5,7 +5,13 @@ import ./layouts { Picture }
 import ./terms { Copies, Period, Run }
 
 // A booked ad, with all the pictures in its layout.
-pub data Placement { id: Text, campaign: Text, pictures: List<Picture>, runs: List<Run> }
+pub data Placement {
+  id: Text,
+  campaign: Text,
+  layout: Text,
+  pictures: List<Picture>,
+  runs: List<Run>,
+}
 
 // One picture during a stretch of a run, and the licenses that each permit all of that stretch.
 pub data Use { picture: Picture, run: Run, licenses: List<Size> }

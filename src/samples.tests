@@ -25,5 +25,11 @@ pub fn picture(id: Str) -> Picture { Picture { id, found_in: "poster" } }
 
 // `pictures` has their ids, with spaces between.
 pub fn placement(pictures: Str, runs: List<Run>) -> Placement {
-  Placement { id: "P", campaign: "Spring", pictures: pictures.words().map(id => picture(id)), runs }
+  Placement {
+    id: "P",
+    campaign: "Spring",
+    layout: "poster",
+    pictures: pictures.words().map(id => picture(id)),
+    runs,
+  }
 }

@@ -13,6 +13,10 @@ pub spec fn Period.has(self, day: Int) -> Bool { @first <= day <= @last }
 // The countries or the media of a license.
 pub type Scope = unrestricted | only(List<Text>)
 
+// The word for every country or every medium. An ad may run there, as one on the web does. It's
+// never in a license's list, so only an unrestricted license permits that.
+pub const any_name: Text = "any"
+
 pub fn Scope.has(self, name: Text) -> Bool {
   match self {
     :unrestricted => true

@@ -1,0 +1,86 @@
+fn licenses(rows: Str) -> List<License> {
+  read_licenses("license,picture,countries,media,from,to,copies\n{rows}").licenses
+}
+
+fn layouts(rows: Str) -> Layouts { read_layouts("layout,pictures,layouts\n{rows}") }
+
+fn placements(rows: Str) -> List<Placement> {
+  header = "placement,campaign,layout,country,medium,from,to,copies"
+  read_placements("{header}\n{rows}", layouts("poster,beach,\nposter,,inset\ninset,city,"))
+}
+
+fn complaint<T>(attempt: fn() -> T fails InputError) -> Text {
+  _ = attempt() catch problem { return problem.message }
+  "accepted"
+}
+
+test "a license is read, with one spelling for each country and medium" {
+  expect licenses("L1,Beach,de; At,Print,1970-01-02,1970-01-31,500") == [
+    License {
+      id: "L1",
+      picture: "Beach",
+      countries: :only(["DE", "AT"]),
+      media: :only(["print"]),
+      period: Period { first: 1, last: 30 },
+      limit: 500,
+    },
+  ]
+}
+
+test "a license with no restrictions permits the whole calendar" {
+  [own] = licenses("own,logo,Any,ANY,any,any,Unlimited") else panic("one row is one license")
+  [ad] = placements("P,C,poster,ANY,web,0000-01-01,9999-12-31,1") else panic("and one placement")
+  expect own.limit is none and own.permits("logo", ad.runs[0])
+  expect ad.runs[0].country == any_name
+}
+
+test "a license that's unclear is refused" {
+  for (rows, start) in [
+    ("L,p,,web,any,any,1", "the countries cell is blank"),
+    ("L,p,DE,;,any,any,1", "the media cell is blank"),
+    ("L,p,DE,web,any,,1", "the to cell is blank"),
+    ("L,p,DE,web,any,any,", "the copies cell is blank"),
+    (`L,p,"DE, AT",web,any,any,1`, "put semicolons between countries"),
+    ("L,p,any;not US,web,any,any,1", `"any" can't be listed`),
+    ("L,p;q,DE,web,any,any,1", "a license is for one picture"),
+    ("L,p,DE,web,2027-02-29,any,1", `"2027-02-29" isn't a date`),
+    ("L,p,DE,web,2027-02-02,2027-02-01,1", "the to date is before"),
+    ("L,p,DE,web,any,any,0", `"0" isn't a number`),
+    ("L,p,DE,web,any,any,50.000", `"50.000" isn't a number`),
+    ("L,p,DE,web,any,any,9223372036854775808", `"9223372036854775808" isn't a number`),
+    ("L,p,DE,web,any,any,1\nL,p,AT,web,any,any,1", `license "L" is listed twice`),
+  ] {
+    expect complaint(() => licenses(rows)).starts_with(start)
+  }
+}
+
+test "layouts that could hide a picture are refused" {
+  expect complaint(() => layouts("a,b,\nb,c,")) == `"b" is both a picture and a layout`
+  expect complaint(() => layouts("a,,b")) == `layout "a" contains "b", which has no row`
+  expect complaint(() => layouts("a,,b\nb,,a")) == "a layout contains itself: a > b > a"
+}
+
+test "rows with one id are one placement" {
+  ads = placements("""
+    P2,Spring,poster,de,print,2027-01-01,2027-01-31,5
+    P1,Spring,inset,de,print,2027-01-01,2027-01-31,6
+    P2,Spring,poster,fr,web,2027-01-01,2027-01-31,7
+    """)
+  expect ads.map(ad => "{ad.id} {ad.pictures.size} {ad.runs.map(run => run.copies)}")
+    == ["P2 2 [5, 7]", "P1 1 [6]"]
+}
+
+test "a placement that's unclear is refused" {
+  good = "P,C,poster,DE,web,2027-01-01,2027-01-01,1"
+  for (rows, start) in [
+    (good.replace("poster", "typo"), `there's no layout named "typo"`),
+    (good.replace("DE", "DE;AT"), "give each country a row of its own"),
+    (good.replace("2027-01-01", "any"), `"any" isn't a date`),
+    (good.replace(",1", ",unlimited"), `"unlimited" isn't a number`),
+    ("{good}\n{good.replace("poster", "inset")}", `placement "P" has another`),
+    ("{good}\n{good.replace(",C,", ",D,")}", `placement "P" has another`),
+    ("{good}\n{good.replace(",1", ",9223372036854775807")}", "the copies add up to more"),
+  ] {
+    expect complaint(() => placements(rows)).starts_with(start)
+  }
+}
