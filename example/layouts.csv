@@ -1,0 +1,4 @@
+layout,pictures,layouts
+collage,beach;family,
+summer-page,logo,collage
+city-banner,logo;skyline,

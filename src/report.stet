@@ -1,0 +1,137 @@
+// Writes the result as tables for people to read.
+import time { Date }
+import unicode
+import ./division { Use }
+import ./ledger { Entry, Ledger }
+import ./terms { Period }
+
+// A column of numbers is aligned right.
+const number_headings: List<Text> = ["copies", "allowed", "used", "left"]
+
+// A section with no rows is left out.
+fn section(title: Str, headings: List<Text>, take rows: List<List<Text>>) -> Text {
+  if rows.is_empty() { return "" }
+
+  alignments = headings.map(heading => {
+    if number_headings.has(heading) { unicode.Align.right } else { unicode.Align.left }
+  })
+
+  rows.insert(0, headings)
+  "\n{title}\n{unicode.format_table(rows, alignments)}"
+}
+
+fn dates(period: Period) -> Text {
+  first = Date.from_day_number(period.first)
+  if period.days() == 1 { "{first}" } else { "{first} to {Date.from_day_number(period.last)}" }
+}
+
+fn summary(ledger: Ledger) -> Text {
+  cleared = ledger.outcomes.count(outcome => outcome.is_cleared())
+  "Cleared: {cleared.with_commas()} of {ledger.outcomes.size.with_noun("placement", "placements")}\n"
+}
+
+fn placements(ledger: Ledger) -> Text {
+  var rows = List<List<Text>>()
+  for outcome in ledger.outcomes {
+    placement = outcome.placement
+    status = if outcome.is_cleared() { "cleared" } else { "NOT CLEARED" }
+    rows.push([placement.id, placement.campaign, placement.layout, status])
+  }
+
+  section("PLACEMENTS", ["placement", "campaign", "layout", "status"], rows)
+}
+
+const use_headings: List<Text> = [
+  "placement", "picture", "found in", "country", "medium", "dates", "copies",
+]
+
+fn use_cells(placement_id: Text, use: Use, copies: Int) -> List<Text> {
+  [
+    placement_id,
+    use.picture.id,
+    use.picture.found_in,
+    use.run.country,
+    use.run.medium,
+    dates(use.run.period),
+    copies.with_commas(),
+  ]
+}
+
+fn why_uncovered(ledger: Ledger, entry: Entry) -> Text {
+  if ledger.catalog.for_picture(entry.use.picture.id).is_empty() { return "no license" }
+  if entry.use.licenses.is_empty() { return "outside each license's terms" }
+
+  "used up: {entry.use.licenses.map(at => ledger.catalog.licenses[at].id).join(", ")}"
+}
+
+fn uncovered(ledger: Ledger) -> Text {
+  var rows = List<List<Text>>()
+  for outcome in ledger.outcomes {
+    for entry in outcome.entries {
+      if entry.is_covered() { continue }
+      cells = use_cells(outcome.placement.id, entry.use, entry.missing_copies())
+      rows.push(cells + [why_uncovered(ledger, entry)])
+    }
+  }
+
+  section("UNCOVERED USES", use_headings + ["why"], rows)
+}
+
+fn assignments(ledger: Ledger) -> Text {
+  var rows = List<List<Text>>()
+  for outcome in ledger.outcomes {
+    for entry in outcome.entries {
+      for grant in entry.grants {
+        cells = use_cells(outcome.placement.id, entry.use, grant.copies)
+        rows.push(cells + [ledger.catalog.licenses[grant.license].id])
+      }
+    }
+  }
+
+  section("ASSIGNMENTS", use_headings + ["license"], rows)
+}
+
+// For each license, the copies that each campaign has from it.
+fn campaign_shares(ledger: Ledger) -> List<Map<Text, Int>> {
+  var shares = List.filled(ledger.catalog.licenses.size, Map<Text, Int>())
+  for outcome in ledger.outcomes {
+    for entry in outcome.entries {
+      for grant in entry.grants {
+        shares[grant.license].get_or_insert(outcome.placement.campaign, 0) += grant.copies
+      }
+    }
+  }
+
+  shares
+}
+
+fn print_runs(ledger: Ledger) -> Text {
+  shares = campaign_shares(ledger)
+  var rows = List<List<Text>>()
+  for at, license in ledger.catalog.licenses {
+    limit = license.limit else continue
+    if shares[at].is_empty() { continue }
+
+    used = ledger.copies_used[at]
+    rows.push([
+      license.id,
+      license.picture,
+      limit.with_commas(),
+      used.with_commas(),
+      (limit - used).with_commas(),
+      shares[at].map((campaign, copies) => "{campaign} {copies.with_commas()}").join("; "),
+    ])
+  }
+
+  section("PRINT RUNS", ["license", "picture", "allowed", "used", "left", "campaigns"], rows)
+}
+
+pub fn report(ledger: Ledger) -> Text {
+  [
+    summary(ledger),
+    placements(ledger),
+    uncovered(ledger),
+    print_runs(ledger),
+    assignments(ledger),
+  ].join("")
+}
