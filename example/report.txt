@@ -15,6 +15,12 @@ P-2        beach    collage      AT       print   2027-07-01 to 2027-07-10   10,
 P-4        beach    collage      FR       print   2027-05-01 to 2027-05-31    8,000  outside each license's terms
 P-5        skyline  city-banner  DE       web     2027-09-01 to 2027-09-30  500,000  no license
 
+EXTENSIONS TO REQUEST
+license  picture  ask for                                            placements
+L-101    beach    end on 2027-07-10; 15,000 more copies              P-2
+L-102    beach    add media print                                    P-4
+(new)    skyline  DE; web; 2027-09-01 to 2027-09-30; 500,000 copies  P-5
+
 PRINT RUNS
 license  picture  allowed     used  left  campaigns
 L-101    beach    100,000  100,000     0  Summer 60,000; Outlet 40,000

@@ -2,8 +2,9 @@
 import time { Date }
 import unicode
 import ./division { Use }
+import ./extensions { Extension, extensions_for }
 import ./ledger { Entry, Ledger }
-import ./terms { Period }
+import ./terms { License, Period }
 
 // A column of numbers is aligned right.
 const number_headings: List<Text> = ["copies", "allowed", "used", "left"]
@@ -77,6 +78,57 @@ fn uncovered(ledger: Ledger) -> Text {
   section("UNCOVERED USES", use_headings + ["why"], rows)
 }
 
+fn describe_new(wanted: License) -> Text {
+  copies = if wanted.limit is some(limit) {
+    limit.with_noun("copy", "copies")
+  } else {
+    Text("unlimited")
+  }
+
+  "{wanted.countries.names().join(", ")}; {wanted.media.names().join(", ")}; {dates(wanted.period)}; {copies}"
+}
+
+fn describe_changes(held: License, wanted: License) -> Text {
+  var changes = List<Text>()
+  for (kind, before, after) in [
+    ("countries", held.countries, wanted.countries),
+    ("media", held.media, wanted.media),
+  ] {
+    added = after.names().filter(name => not before.has(name))
+    if not added.is_empty() { changes.push("add {kind} {added.join(", ")}") }
+  }
+
+  if wanted.period.first < held.period.first {
+    changes.push("start on {Date.from_day_number(wanted.period.first)}")
+  }
+
+  if wanted.period.last > held.period.last {
+    changes.push("end on {Date.from_day_number(wanted.period.last)}")
+  }
+
+  if held.limit is some(before) and wanted.limit is some(after) and after > before {
+    changes.push((after - before).with_noun("more copy", "more copies"))
+  }
+
+  changes.join("; ")
+}
+
+fn requests(ledger: Ledger, extensions: [Extension]) -> Text {
+  var rows = List<List<Text>>()
+  for extension in extensions {
+    wanted = extension.wanted
+    (license, ask) = if extension.replaces is some(at) {
+      (wanted.id, describe_changes(ledger.catalog.licenses[at], wanted))
+    } else {
+      (Text("(new)"), describe_new(wanted))
+    }
+
+    rows.push([license, wanted.picture, ask, extension.placements.join(", ")])
+  }
+
+  section("EXTENSIONS TO REQUEST", ["license", "picture", "ask for", "placements"], rows)
+}
+
 fn assignments(ledger: Ledger) -> Text {
   var rows = List<List<Text>>()
   for outcome in ledger.outcomes {
@@ -127,10 +179,12 @@ fn print_runs(ledger: Ledger) -> Text {
 }
 
 pub fn report(ledger: Ledger) -> Text {
+  extensions = extensions_for(ledger)
   [
     summary(ledger),
     placements(ledger),
     uncovered(ledger),
+    requests(ledger, extensions),
     print_runs(ledger),
     assignments(ledger),
   ].join("")

@@ -10,6 +10,10 @@ pub fn Period.days(self) -> Int { @last - @first + 1 }
 
 pub spec fn Period.has(self, day: Int) -> Bool { @first <= day <= @last }
 
+pub fn Period.including(self, other: Period) -> Period {
+  Period { first: min(@first, other.first), last: max(@last, other.last) }
+}
+
 // The countries or the media of a license.
 pub type Scope = unrestricted | only(List<Text>)
 
@@ -21,6 +25,21 @@ pub fn Scope.has(self, name: Text) -> Bool {
   match self {
     :unrestricted => true
     :only(names) => names.has(name)
+  }
+}
+
+pub fn Scope.add(edit self, name: Text) {
+  if name == any_name {
+    self = :unrestricted
+  } else if edit self is :only(names) {
+    names.push_unique(name)
+  }
+}
+
+pub fn Scope.names(self) -> List<Text> {
+  match self {
+    :unrestricted => [any_name]
+    :only(names) => names
   }
 }
 
