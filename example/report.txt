@@ -21,6 +21,12 @@ L-101    beach    end on 2027-07-10; 15,000 more copies              P-2
 L-102    beach    add media print                                    P-4
 (new)    skyline  DE; web; 2027-09-01 to 2027-09-30; 500,000 copies  P-5
 
+LICENSES NEVER NEEDED
+license  picture  why
+L-102    beach    no use is within its terms, but keep it for the extension above
+L-104    family   other licenses cover its uses
+L-105    glacier  its picture is in no placement
+
 PRINT RUNS
 license  picture  allowed     used  left  campaigns
 L-101    beach    100,000  100,000     0  Summer 60,000; Outlet 40,000

@@ -51,6 +51,9 @@ pub fn clear(catalog: Catalog, placements: [Placement]) -> Ledger {
     for edit request in of_placement { request.reserve_rest(edit sharing) }
   }
 
+  // Without this, a license would look needed just because the search happened to try it first.
+  for license in reverse 0..catalog.licenses.size { sharing.retire_if_spare(license) }
+
   var ledger = Ledger(catalog)
   for at, placement in placements {
     entries =

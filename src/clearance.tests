@@ -50,3 +50,21 @@ test "a single billboard needs a license for as long as it's up" {
 test "a placement with no pictures needs no license" {
   expect shortfalls([], [placement("", [run(1, 10, 100)])]) == [none]
 }
+
+fn unneeded(licenses: List<License>, placements: List<Placement>) -> List<Size> {
+  clear(Catalog(licenses), placements).unneeded_licenses()
+}
+
+test "a license isn't needed if one that's needed anyway can do its work" {
+  late = placement("beach", [run(11, 20, 100)])
+  expect unneeded([license(1, 10, 100), license(1, 20, 200)], [beach(100), late]) == [0]
+  expect unneeded([license(1, 10, 100), license(1, 20, 199)], [beach(100), late]) == []
+}
+
+test "of two licenses that would each do, only the later one is never needed" {
+  expect unneeded([license(1, 10, 100), license(1, 10)], [beach(100)]) == [1]
+}
+
+test "a license that only covers days with no new copies is needed" {
+  expect unneeded([license(1, 5), license(6, 10), license(6, 10)], [beach(1)]) == [2]
+}

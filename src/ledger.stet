@@ -46,3 +46,20 @@ pub fn Ledger.record(edit self, take outcome: Outcome) {
 
   @outcomes.push(outcome)
 }
+
+// Returns the positions of the licenses that no use is assigned to.
+pub fn Ledger.unneeded_licenses(self) -> List<Size> {
+  var is_needed = List.filled(@catalog.licenses.size, false)
+  for outcome in @outcomes {
+    for entry in outcome.entries {
+      for grant in entry.grants { is_needed[grant.license] = true }
+    }
+  }
+
+  var unneeded = List<Size>()
+  for at, needed in is_needed {
+    if not needed { unneeded.push(at) }
+  }
+
+  unneeded
+}

@@ -143,6 +143,34 @@ fn assignments(ledger: Ledger) -> Text {
   section("ASSIGNMENTS", use_headings + ["license"], rows)
 }
 
+fn never_needed(ledger: Ledger, extensions: [Extension]) -> Text {
+  var placed_pictures = Set<Text>(), usable_licenses = Set<Size>()
+  for outcome in ledger.outcomes {
+    for entry in outcome.entries {
+      placed_pictures.add(entry.use.picture.id)
+      usable_licenses.extend(entry.use.licenses)
+    }
+  }
+
+  to_extend = Set.of(extensions.filter_map(extension => extension.replaces))
+  var rows = List<List<Text>>()
+  for at in ledger.unneeded_licenses() {
+    license = ledger.catalog.licenses[at]
+    why = if usable_licenses.has(at) {
+      "other licenses cover its uses"
+    } else if placed_pictures.has(license.picture) {
+      "no use is within its terms"
+    } else {
+      "its picture is in no placement"
+    }
+
+    advice = if to_extend.has(at) { ", but keep it for the extension above" } else { "" }
+    rows.push([license.id, license.picture, "{why}{advice}"])
+  }
+
+  section("LICENSES NEVER NEEDED", ["license", "picture", "why"], rows)
+}
+
 // For each license, the copies that each campaign has from it.
 fn campaign_shares(ledger: Ledger) -> List<Map<Text, Int>> {
   var shares = List.filled(ledger.catalog.licenses.size, Map<Text, Int>())
@@ -185,6 +213,7 @@ pub fn report(ledger: Ledger) -> Text {
     placements(ledger),
     uncovered(ledger),
     requests(ledger, extensions),
+    never_needed(ledger, extensions),
     print_runs(ledger),
     assignments(ledger),
   ].join("")

@@ -86,6 +86,37 @@ pub fn Sharing.withdraw(edit self, pool: PoolId, copies: Copies) -> List<Grant> 
   grants
 }
 
+// Stops using the license if the others can take over all that it does. No pool loses a reserved
+// copy or its last license.
+pub fn Sharing.retire_if_spare(edit self, license: Size) {
+  links = copy @stocks[license].links
+  if links.any(link => @pools[@links[link].pool].links.size == 1) { return }
+
+  var displaced = links.map(link => @links[link])
+  for link in links { @change(link, -@links[link].copies) }
+  limit = replace(edit @stocks[license].room, 0)
+  if @rehouse(edit displaced) {
+    for link in links {
+      @pools[@links[link].pool].links.retain(other => other != link)
+    }
+
+    @stocks[license].links.clear()
+  } else {
+    @stocks[license].room = limit
+    if not @rehouse(edit displaced) { panic("these copies all fitted before") }
+  }
+}
+
+// Reserves the displaced copies again, and counts them off, until it meets some that don't fit.
+fn Sharing.rehouse(edit self, edit displaced: List<Link>) -> Bool {
+  for edit link in displaced {
+    link.copies -= @reserve(link.pool, link.copies)
+    if link.copies > 0 { return false }
+  }
+
+  true
+}
+
 fn Sharing.change(edit self, link: LinkId, copies: Int) {
   @links[link].copies += copies
   if edit @stocks[@links[link].license].room is some(room) { room -= copies }
