@@ -1,25 +1,25 @@
 // Decides which placements get the licenses' copies.
 import ./catalog { Catalog }
-import ./division { Placement, Use, uses_of }
+import ./division { Placement, Use, accounts_for, uses_of }
 import ./ledger { Entry, Ledger, Outcome }
 import ./sharing { Grant, PoolId, Sharing }
 import ./terms { Copies }
 
 // A use's call on the licenses, and how much of it has been met.
-type Request { use: Use, pool: PoolId, reserved: Copies = 0 }
+type Request { pool: PoolId, wanted: Copies, reserved: Copies = 0 }
 
 fn Request.reserve_rest(edit self, edit sharing: Sharing) {
-  @reserved += sharing.reserve(@pool, @use.run.copies - @reserved)
+  @reserved += sharing.reserve(@pool, @wanted - @reserved)
 }
 
 // Reserves every copy that one placement needs, or else none.
 fn reserve_in_full(edit sharing: Sharing, edit requests: List<Request>) {
-  if requests.any(request => request.use.licenses.is_empty()) { return }
+  if requests.any(request => sharing.preferred_license(request.pool) is none) { return }
 
   var fits = true
   for edit request in requests {
     request.reserve_rest(edit sharing)
-    fits = request.reserved == request.use.run.copies
+    fits = request.reserved == request.wanted
     if not fits { break }
   }
 
@@ -31,17 +31,20 @@ fn reserve_in_full(edit sharing: Sharing, edit requests: List<Request>) {
 }
 
 fn Request.grants(self, edit sharing: Sharing) -> List<Grant> {
-  if @use.run.copies > 0 { return sharing.withdraw(@pool, @reserved) }
+  if @wanted > 0 { return sharing.withdraw(@pool, @reserved) }
 
   license = sharing.preferred_license(@pool) else return []
   [Grant { license, copies: 0 }]
 }
 
-// The placements are in order of priority.
-pub fn clear(catalog: Catalog, placements: [Placement]) -> Ledger {
+// Takes each placement's uses, in order of priority, and returns the grants for each of those uses.
+fn allocate(catalog: Catalog, uses: [List<Use>]) -> List<List<List<Grant>>> {
   var sharing = Sharing(catalog.licenses.map(license => license.limit))
-  var requests = placements.map(placement => {
-    uses_of(catalog, placement).map(use => Request { use, pool: sharing.pool_for(use.licenses) })
+  var requests = uses.map(of_placement => {
+    of_placement.map(use => Request {
+      pool: sharing.pool_for(use.licenses),
+      wanted: use.run.copies,
+    })
   })
 
   // A placement that can't be cleared anyway mustn't take copies from one that can. So it waits
@@ -54,11 +57,31 @@ pub fn clear(catalog: Catalog, placements: [Placement]) -> Ledger {
   // Without this, a license would look needed just because the search happened to try it first.
   for license in reverse 0..catalog.licenses.size { sharing.retire_if_spare(license) }
 
+  requests.map(of_placement => of_placement.map(request => request.grants(edit sharing)))
+}
+
+fn outcome_of(placement: Placement, uses: [Use], grants: [List<Grant>]) -> Outcome {
+  proved require accounts_for(uses, placement)
+  claim result.placement == placement and result.is_complete()
+
+  entries = List.filled_by(uses.size, at => Entry { use: uses[at], grants: grants[at] })
+  prove entries.map(entry => entry.use) == uses
+  Outcome { placement, entries }
+}
+
+// The placements are in order of priority.
+pub fn clear(catalog: Catalog, placements: [Placement]) -> Ledger {
+  claim result.catalog.licenses == catalog.licenses
+  claim result.outcomes.map(outcome => outcome.placement) == placements
+
+  uses = placements.map(placement => uses_of(catalog, placement))
+  grants = allocate(catalog, uses)
   var ledger = Ledger(catalog)
   for at, placement in placements {
-    entries =
-      requests[at].map(request => Entry { use: request.use, grants: request.grants(edit sharing) })
-    ledger.record(Outcome { placement, entries })
+    invariant ledger.catalog.licenses == catalog.licenses
+    invariant ledger.outcomes.map(outcome => outcome.placement) == placements[..at]
+
+    ledger.record(outcome_of(placement, uses[at], grants[at]))
   }
 
   ledger

@@ -1,7 +1,8 @@
 // The record of which license covers what. Everything that's reported is read from it, and it
 // takes no grant that breaks a license, whatever the search proposes.
 import ./catalog { Catalog }
-import ./division { Placement, Use }
+import ./division { Placement, Use, accounts_for }
+import ./layouts { Picture }
 import ./sharing { Grant }
 import ./terms { Copies, License }
 
@@ -30,6 +31,31 @@ pub data Outcome { placement: Placement, entries: List<Entry> }
 
 pub fn Outcome.is_cleared(self) -> Bool { @entries.all(entry => entry.is_covered()) }
 
+// Whether there's an entry for all of the placement.
+pub spec fn Outcome.is_complete(self) -> Bool {
+  accounts_for(@entries.map(entry => entry.use), @placement)
+}
+
+// Whether, on every day of every run, a license that's drawn on allows the picture by itself, and
+// the licenses have given copies for all of the runs.
+spec fn Outcome.covers(self, picture: Picture, licenses: [License]) -> Bool {
+  @entries.sum(entry => if entry.use.picture == picture {
+    entry.grants.sum(grant => grant.copies)
+  } else {
+    0
+  }) >= @placement.runs.sum(run => run.copies)
+    and every run in @placement.runs {
+      every day in run.period.first..=run.period.last {
+        any entry in @entries {
+          any grant in entry.grants {
+            grant.license < licenses.size
+              and licenses[grant.license].allows(picture.id, run.country, run.medium, day)
+          }
+        }
+      }
+    }
+}
+
 pub spec fn copies_from(outcomes: [Outcome], license: Int) -> Int {
   outcomes.sum(outcome => outcome.entries.sum(entry => entry.copies_from(license)))
 }
@@ -51,6 +77,16 @@ pub type Ledger {
   claim every outcome in @outcomes {
     every entry in outcome.entries { entry.is_within_terms(@catalog.licenses) }
   }
+
+  claim every outcome in @outcomes { outcome.is_complete() }
+
+// A placement is cleared only when every picture in it is covered.
+pub proof fn cleared_means_covered(ledger: Ledger, at: Size, picture: Picture) {
+  require at < ledger.outcomes.size, ledger.outcomes[at].placement.pictures.has(picture)
+  claim if ledger.outcomes[at].is_cleared() {
+    ledger.outcomes[at].covers(picture, ledger.catalog.licenses)
+  }
+}
 
 pub fn Ledger.new(take catalog: Catalog) -> Ledger {
   claim result.catalog.licenses == (old catalog).licenses and result.outcomes.is_empty()
@@ -93,6 +129,7 @@ fn charge(licenses: [License], edit copies_used: List<Copies>, entry: Entry) {
 }
 
 pub fn Ledger.record(edit self, take outcome: Outcome) {
+  proved require outcome.is_complete()
   claim @outcomes == old @outcomes + [old outcome]
   claim @catalog.licenses == old @catalog.licenses
 
