@@ -29,15 +29,96 @@ pub fn Layouts.new(take by_name: Map<Text, Layout>) -> Layouts {
   Layouts { by_name }
 }
 
+// Whether the layout holds the picture, itself or at most `depth` layouts further in.
+spec fn Layouts.shows(self, name: Text, id: Text, depth: Int) -> Bool {
+  decreases depth
+
+  layout = @by_name.get(name) else return false
+  layout.pictures.has(id)
+    or depth > 0 and any inner in layout.layouts { @shows(inner, id, depth - 1) }
+}
+
+// Whether these layouts contain no others, and hold no other pictures.
+spec fn Layouts.is_closed(self, names: [Text], pictures: [Picture]) -> Bool {
+  every name in names {
+    if @by_name.get(name) is some(layout) {
+      (every inner in layout.layouts { names.has(inner) }) and every id in layout.pictures {
+        any picture in pictures { picture.id == id }
+      }
+    }
+  }
+}
+
+proof fn nothing_is_deeper(
+  layouts: Layouts,
+  names: [Text],
+  pictures: [Picture],
+  name: Text,
+  id: Text,
+  depth: Int,
+) {
+  require layouts.is_closed(names, pictures), names.has(name)
+  claim if layouts.shows(name, id, depth) {
+    any picture in pictures { picture.id == id }
+  }
+
+  decreases depth
+
+  if depth > 0 and layouts.by_name.get(name) is some(layout) {
+    prove every inner in layout.layouts {
+      if layouts.shows(inner, id, depth - 1) {
+        any picture in pictures { picture.id == id }
+      }
+    } by {
+      nothing_is_deeper(layouts, names, pictures, inner, id, depth - 1)
+    }
+  }
+}
+
 // Returns each picture once, however often it appears, or none if there's no such layout.
 pub fn Layouts.pictures_in(self, name: Text) -> List<Picture>? {
+  claim (result is none) == not @by_name.has(name)
+  claim if result is some(found) {
+    every id: Text {
+      every depth: Int {
+        if @shows(name, id, depth) {
+          any picture in found { picture.id == id }
+        }
+      }
+    }
+  }
+
   if not @by_name.has(name) { return none }
 
+  names = graph.reachable([name], outer => copy @by_name[outer].layouts).keys()
   var pictures = List<Picture>(), seen = Set<Text>()
-  for found_in in graph.reachable([name], outer => copy @by_name[outer].layouts) {
+  for done, found_in in names {
+    invariant every id in seen {
+      any picture in pictures { picture.id == id }
+    }
+
+    invariant every at in 0..done {
+      every id in @by_name[names[at]].pictures { seen.has(id) }
+    }
+
     for id in @by_name[found_in].pictures {
+      invariant every known in seen {
+        any picture in pictures { picture.id == known }
+      }
+
       if seen.add(id) { pictures.push(Picture { id, found_in }) }
     }
+  }
+
+  prove @is_closed(names, pictures)
+  prove every id: Text {
+    every depth: Int {
+      if @shows(name, id, depth) {
+        any picture in pictures { picture.id == id }
+      }
+    }
+  } by {
+    nothing_is_deeper(self, names, pictures, name, id, depth)
   }
 
   pictures
