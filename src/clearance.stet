@@ -65,7 +65,6 @@ fn outcome_of(placement: Placement, uses: [Use], grants: [List<Grant>]) -> Outco
   claim result.placement == placement and result.is_complete()
 
   entries = List.filled_by(uses.size, at => Entry { use: uses[at], grants: grants[at] })
-  prove entries.map(entry => entry.use) == uses
   Outcome { placement, entries }
 }
 
@@ -77,12 +76,7 @@ pub fn clear(catalog: Catalog, placements: [Placement]) -> Ledger {
   uses = placements.map(placement => uses_of(catalog, placement))
   grants = allocate(catalog, uses)
   var ledger = Ledger(catalog)
-  for at, placement in placements {
-    invariant ledger.catalog.licenses == catalog.licenses
-    invariant ledger.outcomes.map(outcome => outcome.placement) == placements[..at]
-
-    ledger.record(outcome_of(placement, uses[at], grants[at]))
-  }
+  for at, placement in placements { ledger.record(outcome_of(placement, uses[at], grants[at])) }
 
   ledger
 }

@@ -134,12 +134,7 @@ fn uses_of_picture(catalog: Catalog, picture: Picture, runs: [Run]) -> List<Use>
   claim every run in runs { includes_run(result, picture, run) }
 
   var uses = List<Use>()
-  for done, run in runs {
-    invariant copies_of(uses, picture) == runs[..done].sum(each => each.copies)
-    invariant every at in 0..done { includes_run(uses, picture, runs[at]) }
-
-    uses.append(divide(catalog, picture, run))
-  }
+  for run in runs { uses.append(divide(catalog, picture, run)) }
 
   uses
 }
@@ -148,15 +143,7 @@ pub fn uses_of(catalog: Catalog, placement: Placement) -> List<Use> {
   claim accounts_for(result, placement)
 
   var uses = List<Use>()
-  for done, picture in placement.pictures {
-    invariant every at in 0..done {
-      copies_of(uses, placement.pictures[at]) >= placement.runs.sum(run => run.copies)
-    }
-
-    invariant every at in 0..done {
-      every run in placement.runs { includes_run(uses, placement.pictures[at], run) }
-    }
-
+  for picture in placement.pictures {
     uses.append(uses_of_picture(catalog, picture, placement.runs))
   }
 

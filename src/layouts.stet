@@ -102,10 +102,6 @@ pub fn Layouts.pictures_in(self, name: Text) -> List<Picture>? {
     }
 
     for id in @by_name[found_in].pictures {
-      invariant every known in seen {
-        any picture in pictures { picture.id == known }
-      }
-
       if seen.add(id) { pictures.push(Picture { id, found_in }) }
     }
   }

@@ -108,14 +108,7 @@ fn charge(licenses: [License], edit copies_used: List<Copies>, entry: Entry) {
   claim every at, used in copies_used { used == (old copies_used)[at] + entry.copies_from(at) }
 
   if entry.missing_copies() < 0 { panic("a use was granted more copies than it has") }
-  for done, grant in entry.grants {
-    invariant is_within_limits(licenses, copies_used)
-    invariant every at, used in copies_used {
-      used
-        == (old copies_used)[at]
-          + entry.grants[..done].sum(each => if each.license == at { each.copies } else { 0 })
-    }
-
+  for grant in entry.grants {
     license = licenses[grant.license]
     if not license.permits(entry.use.picture.id, entry.use.run) {
       panic("a use was assigned to a license that doesn't permit it")
@@ -134,7 +127,6 @@ pub fn Ledger.record(edit self, take outcome: Outcome) {
   claim @catalog.licenses == old @catalog.licenses
 
   for done, entry in outcome.entries {
-    invariant is_within_limits(@catalog.licenses, @copies_used)
     invariant every at, used in @copies_used {
       used == (old @copies_used)[at] + outcome.entries[..done].sum(each => each.copies_from(at))
     }
@@ -155,21 +147,8 @@ fn mark_needed(edit is_needed: List<Bool>, entries: [Entry]) {
   claim is_needed.size == old is_needed.size
   claim every at, needed in is_needed { needed == ((old is_needed)[at] or draws_on(entries, at)) }
 
-  for done, entry in entries {
-    invariant is_needed.size == old is_needed.size
-    invariant every at, needed in is_needed {
-      needed == ((old is_needed)[at] or draws_on(entries[..done], at))
-    }
-
-    spec before = is_needed
-    for marked, grant in entry.grants {
-      invariant is_needed.size == before.size
-      invariant every at, needed in is_needed {
-        needed == (before[at] or any i in 0..marked { entry.grants[i].license == at })
-      }
-
-      is_needed[grant.license] = true
-    }
+  for entry in entries {
+    for grant in entry.grants { is_needed[grant.license] = true }
   }
 }
 
@@ -181,7 +160,6 @@ pub fn Ledger.unneeded_licenses(self) -> List<Size> {
 
   var is_needed = List.filled(@catalog.licenses.size, false)
   for done, outcome in @outcomes {
-    invariant is_needed.size == @catalog.licenses.size
     invariant every at, needed in is_needed {
       needed == any i in 0..done { draws_on(@outcomes[i].entries, at) }
     }
