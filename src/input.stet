@@ -1,5 +1,5 @@
-// Reads the three files. A blank cell never grants a right: "any" and "unlimited" have to be
-// written.
+// Reads the three files. A blank cell never grants a right: "any", "unlimited" and "none" have to
+// be written.
 import time { Date, DayNumber }
 import unicode
 import ./catalog { Catalog }
@@ -94,9 +94,16 @@ pub fn read_licenses(text: Str) -> Catalog {
 pub fn read_layouts(text: Str) -> Layouts {
   var by_name = Map<Text, Layout>()
   each_row(text, ["layout", "pictures", "layouts"], row => {
+    (pictures, inner) = (row.list("pictures"), row.list("layouts"))
+    if pictures.is_empty() and inner.is_empty() {
+      fail row.error(
+        "the row lists nothing; if the layout has no pictures, write \"none\" for them"
+      )
+    }
+
     edit layout = by_name.get_or_insert(row.cell("layout"), Layout {})
-    layout.pictures.append(row.list("pictures"))
-    layout.layouts.append(row.list("layouts"))
+    if not (pictures is [only] and is_word(only, "none")) { layout.pictures.append(pictures) }
+    layout.layouts.append(inner)
   })
 
   // A composite in the wrong column would hide the pictures inside it.

@@ -60,6 +60,11 @@ test "layouts that could hide a picture are refused" {
   expect complaint(() => layouts("a,,b\nb,,a")) == "a layout contains itself: a > b > a"
 }
 
+test "a layout with no pictures has to say so" {
+  expect complaint(() => layouts("a,,")).starts_with("the row lists nothing")
+  expect layouts("a,None,").pictures_in("a") is some([])
+}
+
 test "rows with one id are one placement" {
   ads = placements("""
     P2,Spring,poster,de,print,2027-01-01,2027-01-31,5
