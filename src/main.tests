@@ -69,3 +69,31 @@ test "a report that can't be written exits with 3" with scenarios {
     expect process.wait_for_exit(1m) == 3
   })
 }
+
+type Damage = delete | truncate | overwrite(Ascii)
+type FileNumber = Int where 0 <= it < 3
+
+test "a damaged file gives a report or a complaint, and never a crash" (
+  which: FileNumber,
+  position: u16,
+  damage: Damage,
+) {
+  var files = [copy example_licenses, copy example_layouts, copy example_placements]
+  edit file = files[which]
+  at = Int(position) % file.size
+  match damage {
+    :delete => _ = file.remove(at)
+    :truncate => file.truncate(at)
+    :overwrite(byte) => file[at] = byte
+  }
+
+  texts = files.map(bytes => bytes.utf8_lossy())
+  printed = report(
+    clear(read_licenses(texts[0]), read_placements(texts[2], read_layouts(texts[1])))
+  ) catch problem {
+    expect not problem.message.is_empty()
+    return
+  }
+
+  expect printed.starts_with("Cleared: ")
+}
