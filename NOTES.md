@@ -22,3 +22,27 @@ SPEC.md is a short brief. These are the choices that most change a result.
    it, and no more copies are called uncovered than have to be.
 6. If we get every extension that's listed, every placement is cleared.
 7. We could give up all the licenses that are called never needed, together, and lose no coverage.
+
+## Other rules
+- Placements that aren't cleared share what's left afterward, in file order. Those copies count as
+  used, and only the rest are reported as uncovered.
+- An ad with fewer copies than days has days on which no copy goes out. They still need a license
+  that permits them, though it may be used up, and they're shown with 0 copies.
+- A license's copies are one total, over all its countries, media and days.
+- Where either of two licenses could be given up, the later one in the file is the one that's named.
+  A license that only covers part of a placement that isn't cleared still counts as needed.
+- An uncovered use extends the license for its picture that needs the fewest of countries, media and
+  dates changed, then the fewest days added, then no more copies. Only a picture with no license gets
+  a new one. Requests for one license are merged, and aren't always the smallest that would do.
+- A license that was never needed may still be the one to extend, and the report then says to keep it.
+- Countries and media are names, matched whatever their case. There are no regions: EU doesn't
+  include DE. Ids of licenses, pictures, layouts and placements have to match exactly.
+- A placement's country or medium may be `any`, which only a license for `any` permits.
+- Copies are plain digits, at least 1, and all the placements' together have to fit in 63 bits.
+- Columns may be in any order and case, and other columns and blank rows are ignored. Cells may be
+  separated by commas, semicolons, tabs or bars. Spaces around a cell are dropped.
+- A layout may have several rows, which add up. So do a placement's, even if two are the same.
+- The first mistake in a file stops the run with no report. That includes a blank cell, a repeated
+  license id, a layout that's unknown or contains itself, a name that's both a picture and a layout,
+  and a placement whose rows differ in campaign or layout.
+- A section of the report that has no rows is left out.
