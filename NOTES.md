@@ -42,7 +42,7 @@ SPEC.md is a short brief. These are the choices that most change a result.
 - Columns may be in any order and case, and other columns and blank rows are ignored. Cells may be
   separated by commas, semicolons, tabs or bars. Spaces around a cell are dropped.
 - A layout may have several rows, which add up. So do a placement's, even if two are the same.
-- The first mistake in a file stops the run with no report. That includes a blank cell, a repeated
-  license id, a layout that's unknown or contains itself, a name that's both a picture and a layout,
-  and a placement whose rows differ in campaign or layout.
+- The first mistake in a file stops the run with no report. That includes a blank cell (but for one
+  of a layout's two lists), a repeated license id, a layout that's unknown or contains itself, a name
+  that's both a picture and a layout, and a placement whose rows differ in campaign or layout.
 - A section of the report that has no rows is left out.

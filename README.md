@@ -40,7 +40,7 @@ pictures at all, write `none`.
 [NOTES.md](NOTES.md) has the finer rules, and the open questions.
 
 ## How sure it is
-**Proved,** from the values that were read to the ledger that the report is printed from:
+**Proved:**
 - Every picture in a layout is found, however deep it is.
 - Dividing a run loses no day and no copy, and counts none twice.
 - A placement is cleared only if each of its pictures has been granted all of its copies, and a
@@ -54,8 +54,8 @@ the program would stop with no report:
 
 **Only tested,** against a slow model on random agencies: that a placement which fits is cleared,
 that no more copies are uncovered than have to be, that the extensions clear everything, and that
-the licenses never needed are all that can be given up. Reading the files and printing the report
-are tested by example.
+the licenses never needed are all that can be given up. Reading the files, which includes giving
+each placement its layout's pictures, and printing the report are only tested too.
 
 100,000 placements of 5,000 pictures take under 2 seconds. It's slower when many overlapping
 licenses for one picture run out: with 100 of them, about a second for each 1,000 placements.
