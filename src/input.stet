@@ -4,7 +4,7 @@ import time { Date, DayNumber }
 import unicode
 import ./catalog { Catalog }
 import ./division { Placement }
-import ./layouts { Layout, Layouts, Picture }
+import ./layouts { Layout, LayoutRow, Layouts, Picture }
 import ./sheet { InputError, Row, each_row }
 import ./terms { Copies, License, Period, Run, Scope, any_name }
 
@@ -92,7 +92,7 @@ pub fn read_licenses(text: Str) -> Catalog {
 }
 
 pub fn read_layouts(text: Str) -> Layouts {
-  var by_name = Map<Text, Layout>()
+  var rows = List<LayoutRow>()
   each_row(text, ["layout", "pictures", "layouts"], row => {
     (pictures, inner) = (row.list("pictures"), row.list("layouts"))
     if pictures.is_empty() and inner.is_empty() {
@@ -101,20 +101,14 @@ pub fn read_layouts(text: Str) -> Layouts {
       )
     }
 
-    edit layout = by_name.get_or_insert(row.cell("layout"), Layout {})
-    if not (pictures is [only] and is_word(only, "none")) { layout.pictures.append(pictures) }
-    layout.layouts.append(inner)
+    has_none = pictures is [only] and is_word(only, "none")
+    holds = Layout { pictures: if has_none { [] } else { pictures }, layouts: inner }
+    rows.push(LayoutRow { name: row.cell("layout"), holds })
   })
 
-  // A composite in the wrong column would hide the pictures inside it.
-  for _, layout in by_name {
-    if layout.pictures.first_where(picture => by_name.has(picture)) is some(name) {
-      fail InputError { line: none, message: "\"{name}\" is both a picture and a layout" }
-    }
-  }
-
-  Layouts(by_name) catch problem {
+  Layouts(rows) catch problem {
     message = match problem {
+      :both_picture_and_layout(name) => "\"{name}\" is both a picture and a layout"
       :undefined(outer, inner) => "layout \"{outer}\" contains \"{inner}\", which has no row"
       :cycle(names) => "a layout contains itself: {names.join(" > ")} > {names[0]}"
     }

@@ -60,6 +60,19 @@ test "layouts that could hide a picture are refused" {
   expect complaint(() => layouts("a,,b\nb,,a")) == "a layout contains itself: a > b > a"
 }
 
+test "a layout's rows add up, whatever comes between them" {
+  nested = layouts("""
+    page,logo,left
+    left,beach,
+    page,,right
+    right,city,
+    page,seal,
+    page,none,
+    """)
+  pictures = try nested.pictures_in("page")
+  expect pictures.map(picture => picture.id) == ["logo", "seal", "beach", "city"]
+}
+
 test "a layout with no pictures has to say so" {
   expect complaint(() => layouts("a,,")).starts_with("the row lists nothing")
   expect layouts("a,None,").pictures_in("a") is some([])

@@ -4,16 +4,61 @@ import graph
 // What a layout holds directly.
 pub data Layout { pictures: List<Text> = [], layouts: List<Text> = [] }
 
+// Some of what the named layout holds. It may have other rows too.
+pub data LayoutRow { name: Text, holds: Layout }
+
 // A picture, and the innermost layout that holds it.
 pub data Picture { id: Text, found_in: Text }
 
 pub type Layouts { pub readonly by_name: Map<Text, Layout> }
 
 pub type LayoutError =
+  | both_picture_and_layout(Text)
   | undefined(outer: Text, inner: Text)
   | cycle(List<Text>)  // Each contains the next, and the last contains the first.
 
-pub fn Layouts.new(take by_name: Map<Text, Layout>) -> Layouts {
+// Whether each layout holds all that its rows list, and nothing else.
+spec fn adds_up(by_name: Map<Text, Layout>, rows: [LayoutRow]) -> Bool {
+  (every name: Text {
+    by_name.has(name) == any row in rows { row.name == name }
+  })
+    and every name, layout in by_name {
+      every item: Text {
+        layout.pictures.has(item)
+            == (any row in rows { row.name == name and row.holds.pictures.has(item) })
+          and layout.layouts.has(item)
+            == (any row in rows { row.name == name and row.holds.layouts.has(item) })
+      }
+    }
+}
+
+fn merged(rows: [LayoutRow]) -> Map<Text, Layout> {
+  claim adds_up(result, rows)
+
+  var by_name = Map<Text, Layout>()
+  for done, row in rows {
+    invariant adds_up(by_name, rows[..done])
+
+    edit layout = by_name.get_or_insert(row.name, Layout {})
+    layout.pictures.extend(row.holds.pictures)
+    layout.layouts.extend(row.holds.layouts)
+  }
+
+  by_name
+}
+
+pub fn Layouts.new(rows: [LayoutRow]) -> Layouts {
+  claim if succeeds { adds_up(result.by_name, rows) }
+
+  by_name = merged(rows)
+
+  // A composite in the wrong column would hide the pictures inside it.
+  for _, layout in by_name {
+    if layout.pictures.first_where(picture => by_name.has(picture)) is some(name) {
+      fail LayoutError.both_picture_and_layout(name)
+    }
+  }
+
   var nesting = List<(Text, Text)>()
   for outer, layout in by_name {
     for inner in layout.layouts {

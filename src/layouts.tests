@@ -1,7 +1,7 @@
 // Each row has a layout's name, its pictures and its layouts.
 fn layouts_of(rows: [(Str, Str, Str)]) -> Layouts {
-  Layouts.new(Map.of(rows, ((name, pictures, layouts)) => {
-    (Text(name), Layout { pictures: names_in(pictures), layouts: names_in(layouts) })
+  Layouts.new(rows.map(((name, pictures, layouts)) => {
+    LayoutRow { name, holds: Layout { pictures: names_in(pictures), layouts: names_in(layouts) } }
   }))
 }
 
