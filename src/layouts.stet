@@ -1,6 +1,8 @@
 // Follows layouts into the layouts that they contain, to find all of their pictures.
 import graph
 
+part proofs/layouts
+
 // What a layout holds directly.
 pub data Layout { pictures: List<Text> = [], layouts: List<Text> = [] }
 
@@ -11,6 +13,9 @@ pub data LayoutRow { name: Text, holds: Layout }
 pub data Picture { id: Text, found_in: Text }
 
 pub type Layouts { pub readonly by_name: Map<Text, Layout> }
+  claim every _, layout in @by_name {
+    every inner in layout.layouts { @by_name.has(inner) }
+  }
 
 pub type LayoutError =
   | both_picture_and_layout(Text)
@@ -83,59 +88,50 @@ spec fn Layouts.shows(self, name: Text, id: Text, depth: Int) -> Bool {
     or depth > 0 and any inner in layout.layouts { @shows(inner, id, depth - 1) }
 }
 
-// Whether these layouts contain no others, and hold no other pictures.
-spec fn Layouts.is_closed(self, names: [Text], pictures: [Picture]) -> Bool {
-  every name in names {
-    if @by_name.get(name) is some(layout) {
-      (every inner in layout.layouts { names.has(inner) }) and every id in layout.pictures {
-        any picture in pictures { picture.id == id }
-      }
+// Whether `inner` is the layout itself, or is at most `depth` layouts further in.
+spec fn Layouts.reaches(self, name: Text, inner: Text, depth: Int) -> Bool {
+  decreases depth
+
+  inner == name
+    or depth > 0 and any outer, layout in @by_name {
+      layout.layouts.has(inner) and @reaches(name, outer, depth - 1)
     }
+}
+
+pub spec fn are_distinct(pictures: [Picture]) -> Bool {
+  every at, picture in pictures {
+    every earlier in 0..at { pictures[earlier].id != picture.id }
   }
 }
 
-proof fn nothing_is_deeper(
-  layouts: Layouts,
-  names: [Text],
-  pictures: [Picture],
-  name: Text,
-  id: Text,
-  depth: Int,
-) {
-  require layouts.is_closed(names, pictures), names.has(name)
-  claim if layouts.shows(name, id, depth) {
-    any picture in pictures { picture.id == id }
-  }
-
-  decreases depth
-
-  if depth > 0 and layouts.by_name.get(name) is some(layout) {
-    prove every inner in layout.layouts {
-      if layouts.shows(inner, id, depth - 1) {
-        any picture in pictures { picture.id == id }
+// Whether these are exactly the layout's pictures, at any depth, with none listed twice.
+pub spec fn Layouts.has_exactly(self, name: Text, pictures: [Picture]) -> Bool {
+  are_distinct(pictures)
+    and (every id: Text {
+      every depth: Int {
+        if @shows(name, id, depth) {
+          any picture in pictures { picture.id == id }
+        }
       }
-    } by {
-      nothing_is_deeper(layouts, names, pictures, inner, id, depth - 1)
+    })
+    and every picture in pictures {
+      @by_name.get(picture.found_in) is some(layout)
+        and layout.pictures.has(picture.id)
+        and any depth: Int { @reaches(name, picture.found_in, depth) }
     }
-  }
 }
 
 // Returns each picture once, however often it appears, or none if there's no such layout.
 pub fn Layouts.pictures_in(self, name: Text) -> List<Picture>? {
   claim (result is none) == not @by_name.has(name)
-  claim if result is some(found) {
-    every id: Text {
-      every depth: Int {
-        if @shows(name, id, depth) {
-          any picture in found { picture.id == id }
-        }
-      }
-    }
-  }
+  claim if result is some(found) { @has_exactly(name, found) }
 
   if not @by_name.has(name) { return none }
 
   names = graph.reachable([name], outer => copy @by_name[outer].layouts).keys()
+  proof all_are_defined(self, name, names, names.size)
+  prove @is_nested_order(name, names)
+
   var pictures = List<Picture>(), seen = Set<Text>()
   for done, found_in in names {
     invariant every id in seen {
@@ -146,6 +142,15 @@ pub fn Layouts.pictures_in(self, name: Text) -> List<Picture>? {
       every id in @by_name[names[at]].pictures { seen.has(id) }
     }
 
+    invariant are_distinct(pictures)
+    invariant every picture in pictures { seen.has(picture.id) }
+    invariant every picture in pictures {
+      @by_name.get(picture.found_in) is some(layout)
+        and layout.pictures.has(picture.id)
+        and @reaches(name, picture.found_in, names.size)
+    }
+
+    proof each_is_reached(self, names, name, done, names.size)
     for id in @by_name[found_in].pictures {
       if seen.add(id) { pictures.push(Picture { id, found_in }) }
     }
