@@ -128,10 +128,19 @@ fn read_run(row: Row) -> Run {
 
 // Rows with the same id are one placement, which has the position of its first row.
 pub fn read_placements(text: Str, layouts: Layouts) -> List<Placement> {
+  claim if succeeds {
+    every placement in result { layouts.has_exactly(placement.layout, placement.pictures) }
+  }
+
   var placements = Map<Text, Placement>(), pictures_by_layout = Map<Text, List<Picture>>()
   var total_copies = 0
   columns = ["placement", "campaign", "layout", "country", "medium", "from", "to", "copies"]
   each_row(text, columns, row => {
+    invariant every layout, pictures in pictures_by_layout { layouts.has_exactly(layout, pictures) }
+    invariant every _, placement in placements {
+      layouts.has_exactly(placement.layout, placement.pictures)
+    }
+
     (id, campaign, layout) = (row.cell("placement"), row.cell("campaign"), row.cell("layout"))
     pictures = pictures_by_layout.get_or_insert_by(layout, () => {
       layouts.pictures_in(layout) else fail row.error("there's no layout named \"{layout}\"")
