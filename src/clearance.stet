@@ -1,6 +1,7 @@
 // Decides which placements get the licenses' copies.
 import ./catalog { Catalog }
 import ./division { Placement, Use, accounts_for, uses_of }
+import ./layouts { are_distinct }
 import ./ledger { Entry, Ledger, Outcome }
 import ./sharing { Grant, PoolId, Sharing }
 import ./terms { Copies }
@@ -70,6 +71,7 @@ fn outcome_of(placement: Placement, uses: [Use], grants: [List<Grant>]) -> Outco
 
 // The placements are in order of priority.
 pub fn clear(catalog: Catalog, placements: [Placement]) -> Ledger {
+  proved require every placement in placements { are_distinct(placement.pictures) }
   claim result.catalog.licenses == catalog.licenses
   claim result.outcomes.map(outcome => outcome.placement) == placements
 

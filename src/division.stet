@@ -1,7 +1,7 @@
 // Divides a placement into uses, wherever the licenses for one of its pictures change.
 import time { DayNumber }
 import ./catalog { Catalog }
-import ./layouts { Picture }
+import ./layouts { Picture, are_distinct }
 import ./terms { Copies, Period, Run }
 
 // A booked ad, with all the pictures in its layout.
@@ -14,14 +14,24 @@ pub data Placement {
 }
 
 // One picture during a stretch of a run, and the licenses that each permit all of that stretch.
-pub data Use { picture: Picture, run: Run, licenses: List<Size> }
+pub data Use {
+  picture: Picture,
+  row: Size,  // The whole run's position in its placement, which tells two equal runs apart.
+  run: Run,
+  licenses: List<Size>,
+}
 
-// Whether the use stands for this picture, in the run's country and medium, on that day.
-pub spec fn Use.includes(self, picture: Picture, run: Run, day: Int) -> Bool {
-  @picture == picture
-    and @run.country == run.country
-    and @run.medium == run.medium
-    and @run.period.has(day)
+pub spec fn Use.is_of(self, picture: Picture, row: Int) -> Bool {
+  @picture == picture and @row == row
+}
+
+// Whether the use is some days of that run, with just the copies that go out on those days.
+pub spec fn Use.is_part_of(self, whole: Run) -> Bool {
+  @run.country == whole.country
+    and @run.medium == whole.medium
+    and whole.period.first <= @run.period.first
+    and @run.period.last <= whole.period.last
+    and @run.copies == share_of(whole, @run.period)
 }
 
 // Whether the uses follow one another from the run's first day to its last, with no gap or overlap.
@@ -36,6 +46,17 @@ spec fn are_consecutive(uses: [Use], first: Int, last: Int) -> Bool {
 
 spec fn share_before(run: Run, day: Int) -> Int {
   (run.copies * (day - run.period.first)).ceil_div(run.period.last - run.period.first + 1)
+}
+
+// How many of the run's copies go out on those of its days.
+pub spec fn share_of(run: Run, days: Period) -> Int {
+  share_before(run, days.last + 1) - share_before(run, days.first)
+}
+
+// However it's rounded, a share is less than one copy away from its days' fraction of the run.
+pub proof fn shares_are_even(run: Run, days: Period) {
+  claim (share_of(run, days) - 1) * run.period.days() < run.copies * days.days()
+  claim (share_of(run, days) + 1) * run.period.days() > run.copies * days.days()
 }
 
 // How many of the run's copies go out before that day. They're spread evenly, rounding toward the
@@ -75,16 +96,10 @@ fn last_unchanged_day(
 }
 
 // Returns the picture's uses in one run, in order of their dates.
-fn divide(catalog: Catalog, picture: Picture, run: Run) -> List<Use> {
+fn divide(catalog: Catalog, picture: Picture, row: Size, run: Run) -> List<Use> {
   claim are_consecutive(result, run.period.first, run.period.last)
-  claim result.sum(use => use.run.copies) == run.copies
-  claim every use in result {
-    use.picture == picture and use.run.country == run.country and use.run.medium == run.medium
-  }
-
-  claim every day in run.period.first..=run.period.last {
-    any use in result { use.includes(picture, run, day) }
-  }
+  claim every use in result { use.is_of(picture, row) and use.is_part_of(run) }
+  claim adds_up_to(result, picture, row, run)
 
   applicable =
     catalog.for_picture(picture.id).filter(at => catalog.licenses[at].applies_to(picture.id, run))
@@ -97,54 +112,112 @@ fn divide(catalog: Catalog, picture: Picture, run: Run) -> List<Use> {
       are_consecutive(uses, run.period.first, first - 1)
     }
 
-    invariant uses.sum(use => use.run.copies) == share_before(run, first)
-    invariant every day in run.period.first..first {
-      any use in uses { use.includes(picture, run, day) }
+    invariant every use in uses { use.is_of(picture, row) and use.is_part_of(run) }
+    invariant copies_of(uses, picture, row) == share_before(run, first)
+    invariant every day in run.period.first..=run.period.last {
+      times_counted(uses, picture, row, day) == if day < first { 1 } else { 0 }
     }
 
     last = last_unchanged_day(catalog, applicable, first, run.period.last)
     part = stretch(run, first, last)
     licenses = applicable.filter(at => catalog.licenses[at].permits(picture.id, part))
-    uses.push(Use { picture, run: part, licenses })
+    uses.push(Use { picture, row, run: part, licenses })
     if last == run.period.last { return uses }
     first = last + 1
   }
 }
 
-pub spec fn includes_run(uses: [Use], picture: Picture, run: Run) -> Bool {
-  every day in run.period.first..=run.period.last {
-    any use in uses { use.includes(picture, run, day) }
+pub spec fn copies_of(uses: [Use], picture: Picture, row: Int) -> Int {
+  uses.sum(use => if use.is_of(picture, row) { use.run.copies } else { 0 })
+}
+
+pub spec fn times_counted(uses: [Use], picture: Picture, row: Int, day: Int) -> Int {
+  uses.count(use => use.is_of(picture, row) and use.run.period.has(day))
+}
+
+// Whether the picture's uses in this run have each of its days and copies exactly once.
+pub spec fn adds_up_to(uses: [Use], picture: Picture, row: Int, run: Run) -> Bool {
+  copies_of(uses, picture, row) == run.copies and every day in run.period.first..=run.period.last {
+    times_counted(uses, picture, row, day) == 1
   }
 }
 
-pub spec fn copies_of(uses: [Use], picture: Picture) -> Int {
-  uses.sum(use => if use.picture == picture { use.run.copies } else { 0 })
+// Whether the uses are parts of the placement, and add up to each of its runs for each picture.
+pub spec fn accounts_for(uses: [Use], placement: Placement) -> Bool {
+  (every use in uses {
+    placement.pictures.has(use.picture)
+      and use.row < placement.runs.size
+      and use.is_part_of(placement.runs[use.row])
+  })
+    and every picture in placement.pictures {
+      every row, run in placement.runs { adds_up_to(uses, picture, row, run) }
+    }
 }
 
-// Whether the uses leave out no picture, no day and no copy of the placement.
-pub spec fn accounts_for(uses: [Use], placement: Placement) -> Bool {
-  every picture in placement.pictures {
-    copies_of(uses, picture) >= placement.runs.sum(run => run.copies)
-      and every run in placement.runs { includes_run(uses, picture, run) }
+proof fn others_add_nothing(before: [Use], after: [Use], picture: Picture, row: Int, run: Run) {
+  claim if adds_up_to(before, picture, row, run)
+      and every use in after { not use.is_of(picture, row) } {
+    adds_up_to(before + after, picture, row, run)
+  }
+
+  claim if adds_up_to(after, picture, row, run)
+      and every use in before { not use.is_of(picture, row) } {
+    adds_up_to(before + after, picture, row, run)
   }
 }
 
 fn uses_of_picture(catalog: Catalog, picture: Picture, runs: [Run]) -> List<Use> {
-  claim copies_of(result, picture) == runs.sum(run => run.copies)
-  claim every run in runs { includes_run(result, picture, run) }
+  claim every use in result {
+    use.picture == picture and use.row < runs.size and use.is_part_of(runs[use.row])
+  }
+
+  claim every row, run in runs { adds_up_to(result, picture, row, run) }
 
   var uses = List<Use>()
-  for run in runs { uses.append(divide(catalog, picture, run)) }
+  for row, run in runs {
+    invariant every use in uses {
+      use.picture == picture and use.row < row and use.is_part_of(runs[use.row])
+    }
+
+    invariant every done in 0..row { adds_up_to(uses, picture, done, runs[done]) }
+
+    parts = divide(catalog, picture, row, run)
+    prove every done in 0..=row { adds_up_to(uses + parts, picture, done, runs[done]) } by {
+      others_add_nothing(uses, parts, picture, done, runs[done])
+    }
+
+    uses.append(parts)
+  }
 
   uses
 }
 
 pub fn uses_of(catalog: Catalog, placement: Placement) -> List<Use> {
+  proved require are_distinct(placement.pictures)
   claim accounts_for(result, placement)
 
   var uses = List<Use>()
-  for picture in placement.pictures {
-    uses.append(uses_of_picture(catalog, picture, placement.runs))
+  for at, picture in placement.pictures {
+    invariant every use in uses {
+      placement.pictures[..at].has(use.picture)
+        and use.row < placement.runs.size
+        and use.is_part_of(placement.runs[use.row])
+    }
+
+    invariant every done in 0..at {
+      every row, run in placement.runs { adds_up_to(uses, placement.pictures[done], row, run) }
+    }
+
+    parts = uses_of_picture(catalog, picture, placement.runs)
+    prove every done in 0..=at {
+      every row, run in placement.runs {
+        adds_up_to(uses + parts, placement.pictures[done], row, run)
+      }
+    } by {
+      others_add_nothing(uses, parts, placement.pictures[done], row, run)
+    }
+
+    uses.append(parts)
   }
 
   uses

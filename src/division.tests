@@ -3,7 +3,7 @@ import ./terms { License }
 
 // Describes each part by its days, its copies and its licenses.
 fn parts_of(licenses: List<License>, whole: Run) -> List<Text> {
-  divide(Catalog(licenses), picture("beach"), whole).map(part => {
+  divide(Catalog(licenses), picture("beach"), 0, whole).map(part => {
     "{part.run.period.first}-{part.run.period.last} {part.run.copies} {part.licenses}"
   })
 }
@@ -30,7 +30,7 @@ test "copies that don't divide evenly go out early" {
 
 test "the most copies can be divided over the longest run" {
   longest = run(-719_528, 2_932_896, Int.max_value())
-  parts = divide(Catalog([license(0, 0)]), picture("beach"), longest)
+  parts = divide(Catalog([license(0, 0)]), picture("beach"), 0, longest)
   expect parts.size == 3 and parts.sum(part => part.run.copies) == Int.max_value()
 }
 

@@ -1,10 +1,10 @@
 // The record of which license covers what. Everything that's reported is read from it, and it
 // takes no grant that breaks a license, whatever the search proposes.
 import ./catalog { Catalog }
-import ./division { Placement, Use, accounts_for }
+import ./division { Placement, Use, accounts_for, share_of }
 import ./layouts { Picture }
 import ./sharing { Grant }
-import ./terms { Copies, License }
+import ./terms { Copies, License, Run }
 
 pub data Entry { use: Use, grants: List<Grant> }
 
@@ -12,7 +12,15 @@ pub fn Entry.missing_copies(self) -> Int { @use.run.copies - @grants.sum(grant =
 
 // An ad with fewer copies than days has days on which no new copy goes out. Those need a license
 // too, so they have a grant of no copies.
-pub fn Entry.is_covered(self) -> Bool { not @grants.is_empty() and @missing_copies() == 0 }
+pub fn Entry.is_covered(self) -> Bool {
+  claim result == @is_fully_granted()
+
+  not @grants.is_empty() and @missing_copies() == 0
+}
+
+pub spec fn Entry.is_fully_granted(self) -> Bool {
+  not @grants.is_empty() and @grants.sum(grant => grant.copies) == @use.run.copies
+}
 
 spec fn Entry.copies_from(self, license: Int) -> Int {
   @grants.sum(grant => if grant.license == license { grant.copies } else { 0 })
@@ -29,31 +37,45 @@ pub spec fn Entry.is_within_terms(self, licenses: [License]) -> Bool {
 
 pub data Outcome { placement: Placement, entries: List<Entry> }
 
-pub fn Outcome.is_cleared(self) -> Bool { @entries.all(entry => entry.is_covered()) }
+pub fn Outcome.is_cleared(self) -> Bool {
+  claim result == every entry in @entries { entry.is_fully_granted() }
+
+  @entries.all(entry => entry.is_covered())
+}
 
 // Whether there's an entry for all of the placement.
 pub spec fn Outcome.is_complete(self) -> Bool {
   accounts_for(@entries.map(entry => entry.use), @placement)
 }
 
-// Whether, on every day of every run, a license that's drawn on allows the picture by itself, and
-// the licenses have given copies for all of the runs.
-spec fn Outcome.covers(self, picture: Picture, licenses: [License]) -> Bool {
-  @entries.sum(entry => if entry.use.picture == picture {
-    entry.grants.sum(grant => grant.copies)
-  } else {
-    0
-  }) >= @placement.runs.sum(run => run.copies)
-    and every run in @placement.runs {
-      every day in run.period.first..=run.period.last {
-        any entry in @entries {
-          any grant in entry.grants {
-            grant.license < licenses.size
-              and licenses[grant.license].allows(picture.id, run.country, run.medium, day)
-          }
-        }
+// Whether the entry has been granted just the copies that go out on its days of that run, and only
+// by licenses that each allow the picture on all those days, in the run's own country and medium.
+spec fn Entry.covers(self, picture: Picture, run: Run, licenses: [License]) -> Bool {
+  not @grants.is_empty()
+    and @grants.sum(grant => grant.copies) == share_of(run, @use.run.period)
+    and every grant in @grants {
+      grant.license < licenses.size and every day in @use.run.period.first..=@use.run.period.last {
+        licenses[grant.license].allows(picture.id, run.country, run.medium, day)
       }
     }
+}
+
+// Whether the picture is covered in one run, by entries that are for that run alone. They have all
+// of its days and all of its copies, so no other country, medium or day can make up for one.
+spec fn Outcome.covers(self, picture: Picture, row: Int, run: Run, licenses: [License]) -> Bool {
+  (every entry in @entries {
+    if entry.use.is_of(picture, row) { entry.covers(picture, run, licenses) }
+  })
+    and (every day in run.period.first..=run.period.last {
+      any entry in @entries {
+        entry.use.is_of(picture, row) and entry.use.run.period.has(day)
+      }
+    })
+    and @entries.sum(entry => if entry.use.is_of(picture, row) {
+      entry.grants.sum(grant => grant.copies)
+    } else {
+      0
+    }) == run.copies
 }
 
 pub spec fn copies_from(outcomes: [Outcome], license: Int) -> Int {
@@ -81,10 +103,12 @@ pub type Ledger {
   claim every outcome in @outcomes { outcome.is_complete() }
 
 // A placement is cleared only when every picture in it is covered.
-pub proof fn cleared_means_covered(ledger: Ledger, at: Size, picture: Picture) {
-  require at < ledger.outcomes.size, ledger.outcomes[at].placement.pictures.has(picture)
-  claim if ledger.outcomes[at].is_cleared() {
-    ledger.outcomes[at].covers(picture, ledger.catalog.licenses)
+pub proof fn cleared_means_covered(ledger: Ledger, outcome: Outcome, picture: Picture, row: Size) {
+  require ledger.outcomes.has(outcome),
+    outcome.placement.pictures.has(picture),
+    row < outcome.placement.runs.size
+  claim if outcome.is_cleared() {
+    outcome.covers(picture, row, outcome.placement.runs[row], ledger.catalog.licenses)
   }
 }
 

@@ -4,7 +4,7 @@ import ./samples { license, picture, placement, run }
 import ./terms { Run }
 
 fn outcome(part: Run, grants: List<Grant>) -> Outcome {
-  use = Use { picture: picture("beach"), run: part, licenses: [0] }
+  use = Use { picture: picture("beach"), row: 0, run: part, licenses: [0] }
   Outcome { placement: placement("beach", [part]), entries: [Entry { use, grants }] }
 }
 
