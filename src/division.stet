@@ -2,7 +2,7 @@
 import time { DayNumber }
 import ./catalog { Catalog }
 import ./layouts { Picture, are_distinct }
-import ./terms { Copies, Period, Run }
+import ./terms { Copies, License, Period, Run }
 
 // A booked ad, with all the pictures in its layout.
 pub data Placement {
@@ -32,6 +32,17 @@ pub spec fn Use.is_part_of(self, whole: Run) -> Bool {
     and whole.period.first <= @run.period.first
     and @run.period.last <= whole.period.last
     and @run.copies == share_of(whole, @run.period)
+}
+
+// Whether, on each of its days, the licenses that allow the use are exactly those that it lists. So
+// its coverage never changes partway through, and no license that could help is overlooked.
+pub spec fn Use.lists_its_licenses(self, all: [License]) -> Bool {
+  every day in @run.period.first..=@run.period.last {
+    every at: Size {
+      @licenses.has(at)
+        == (at < all.size and all[at].allows(@picture.id, @run.country, @run.medium, day))
+    }
+  }
 }
 
 // Whether the uses follow one another from the run's first day to its last, with no gap or overlap.
@@ -82,6 +93,14 @@ fn last_unchanged_day(
   first: DayNumber,
   end: DayNumber,
 ) -> DayNumber {
+  claim result <= end
+  claim every at in applicable {
+    every day in first..=result {
+      at < catalog.licenses.size
+        and catalog.licenses[at].period.has(day) == catalog.licenses[at].period.has(first)
+    }
+  }
+
   var last = end
   for at in applicable {
     period = catalog.licenses[at].period
@@ -100,6 +119,7 @@ fn divide(catalog: Catalog, picture: Picture, row: Size, run: Run) -> List<Use> 
   claim are_consecutive(result, run.period.first, run.period.last)
   claim every use in result { use.is_of(picture, row) and use.is_part_of(run) }
   claim adds_up_to(result, picture, row, run)
+  claim every use in result { use.lists_its_licenses(catalog.licenses) }
 
   applicable =
     catalog.for_picture(picture.id).filter(at => catalog.licenses[at].applies_to(picture.id, run))
@@ -113,6 +133,7 @@ fn divide(catalog: Catalog, picture: Picture, row: Size, run: Run) -> List<Use> 
     }
 
     invariant every use in uses { use.is_of(picture, row) and use.is_part_of(run) }
+    invariant every use in uses { use.lists_its_licenses(catalog.licenses) }
     invariant copies_of(uses, picture, row) == share_before(run, first)
     invariant every day in run.period.first..=run.period.last {
       times_counted(uses, picture, row, day) == if day < first { 1 } else { 0 }
@@ -172,6 +193,7 @@ fn uses_of_picture(catalog: Catalog, picture: Picture, runs: [Run]) -> List<Use>
   }
 
   claim every row, run in runs { adds_up_to(result, picture, row, run) }
+  claim every use in result { use.lists_its_licenses(catalog.licenses) }
 
   var uses = List<Use>()
   for row, run in runs {
@@ -195,6 +217,7 @@ fn uses_of_picture(catalog: Catalog, picture: Picture, runs: [Run]) -> List<Use>
 pub fn uses_of(catalog: Catalog, placement: Placement) -> List<Use> {
   proved require are_distinct(placement.pictures)
   claim accounts_for(result, placement)
+  claim every use in result { use.lists_its_licenses(catalog.licenses) }
 
   var uses = List<Use>()
   for at, picture in placement.pictures {
