@@ -1,4 +1,5 @@
 // Works out what to ask the licensors for, so that every placement can be cleared.
+import ./division { Use }
 import ./ledger { Entry, Ledger }
 import ./terms { Copies, License, Run }
 
@@ -11,6 +12,11 @@ pub data Extension {
 
 // Widens the terms just enough to permit the run, and to have room for the copies.
 fn Extension.include(edit self, run: Run, copies: Copies) {
+  claim @wanted.permits(@wanted.picture, run) and @wanted.includes(old @wanted)
+  claim @copies_needed == old @copies_needed + copies
+  claim if @wanted.limit is some(limit) { @copies_needed <= limit }
+  claim @replaces == old @replaces and @placements == old @placements
+
   @wanted.countries.add(run.country)
   @wanted.media.add(run.medium)
   @wanted.period = @wanted.period.including(run.period)
@@ -31,6 +37,10 @@ fn Extension.distance(self, run: Run, copies: Copies) -> (Int, Int, Bool) {
 // Returns an extension that changes nothing yet for each of the picture's licenses. If it has
 // none, this starts a new license.
 fn first_drafts(ledger: Ledger, entry: Entry) -> List<Extension> {
+  claim every draft in result {
+    draft.wanted.picture == entry.use.picture.id and draft.keeps_rights(ledger.catalog.licenses)
+  }
+
   picture = entry.use.picture.id
   owned = ledger.catalog.for_picture(picture)
   if not owned.is_empty() {
@@ -53,25 +63,96 @@ fn first_drafts(ledger: Ledger, entry: Entry) -> List<Extension> {
   [Extension { replaces: none, wanted, copies_needed: 0 }]
 }
 
-// Each uncovered use goes to the nearest license for its picture, as that's been extended so far.
-pub fn extensions_for(ledger: Ledger) -> List<Extension> {
-  var by_picture = Map<Text, List<Extension>>()
-  for outcome in ledger.outcomes {
-    for entry in outcome.entries {
-      if entry.is_covered() { continue }
+// Whether the extension takes nothing away from the license that it replaces.
+spec fn Extension.keeps_rights(self, licenses: [License]) -> Bool {
+  if @replaces is some(at) { at < licenses.size and @wanted.includes(licenses[at]) }
+}
 
-      (run, copies) = (entry.use.run, entry.missing_copies())
-      edit drafts =
-        by_picture.get_or_insert_by(entry.use.picture.id, () => first_drafts(ledger, entry))
-      nearest = drafts.find_min_by(draft => draft.distance(run, copies))
-        else panic("every picture has a draft")
-      edit extension = drafts[nearest]
-      extension.include(run, copies)
-      if extension.placements.last() != outcome.placement.id {
-        extension.placements.push(outcome.placement.id)
+// Whether the extension would permit all of the use by itself, and names its placement.
+spec fn Extension.answers(self, placement: Text, use: Use) -> Bool {
+  @placements.has(placement)
+    and @wanted.picture == use.picture.id
+    and @wanted.countries.has(use.run.country)
+    and @wanted.media.has(use.run.medium)
+    and @wanted.period.first <= use.run.period.first
+    and use.run.period.last <= @wanted.period.last
+}
+
+spec fn is_answered(by_picture: Map<Text, List<Extension>>, placement: Text, use: Use) -> Bool {
+  by_picture.get(use.picture.id) is some(drafts)
+    and any draft in drafts { draft.answers(placement, use) }
+}
+
+spec fn are_sound(by_picture: Map<Text, List<Extension>>, licenses: [License]) -> Bool {
+  every picture, drafts in by_picture {
+    every draft in drafts {
+      draft.wanted.picture == picture and draft.keeps_rights(licenses)
+    }
+  }
+}
+
+// An uncovered use goes to the nearest license for its picture, as that's been extended so far.
+fn ask_for(
+  edit by_picture: Map<Text, List<Extension>>,
+  ledger: Ledger,
+  placement: Text,
+  entry: Entry,
+) {
+  proved require are_sound(by_picture, ledger.catalog.licenses)
+  claim are_sound(by_picture, ledger.catalog.licenses)
+  claim is_answered(by_picture, placement, entry.use)
+  claim every id: Text {
+    every use: Use {
+      if is_answered(old by_picture, id, use) { is_answered(by_picture, id, use) }
+    }
+  }
+
+  (run, copies) = (entry.use.run, entry.missing_copies())
+  edit drafts = by_picture.get_or_insert_by(entry.use.picture.id, () => first_drafts(ledger, entry))
+  nearest =
+    drafts.find_min_by(draft => draft.distance(run, copies)) else panic("every picture has a draft")
+  edit extension = drafts[nearest]
+  extension.include(run, copies)
+  if extension.placements.last() != placement { extension.placements.push(placement) }
+}
+
+// Returns the drafts that some placement needs.
+fn in_use(by_picture: Map<Text, List<Extension>>) -> List<Extension> {
+  claim every _, drafts in by_picture {
+    every draft in drafts { draft.placements.is_empty() or result.has(draft) }
+  }
+
+  claim every extension in result {
+    any _, drafts in by_picture { drafts.has(extension) }
+  }
+
+  by_picture.values().flat_map(drafts => drafts.filter(draft => not draft.placements.is_empty()))
+}
+
+pub fn extensions_for(ledger: Ledger) -> List<Extension> {
+  claim every extension in result { extension.keeps_rights(ledger.catalog.licenses) }
+  claim every outcome in ledger.outcomes {
+    every entry in outcome.entries {
+      entry.is_fully_granted()
+        or any extension in result { extension.answers(outcome.placement.id, entry.use) }
+    }
+  }
+
+  var by_picture = Map<Text, List<Extension>>()
+  for done, outcome in ledger.outcomes {
+    invariant are_sound(by_picture, ledger.catalog.licenses)
+    invariant every earlier in ledger.outcomes[..done] {
+      every entry in earlier.entries {
+        entry.is_fully_granted() or is_answered(by_picture, earlier.placement.id, entry.use)
+      }
+    }
+
+    for entry in outcome.entries {
+      if not entry.is_covered() {
+        ask_for(edit by_picture, ledger, outcome.placement.id, entry)
       }
     }
   }
 
-  by_picture.values().flat_map(drafts => drafts.filter(draft => not draft.placements.is_empty()))
+  in_use(by_picture)
 }

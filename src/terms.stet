@@ -28,7 +28,15 @@ pub fn Scope.has(self, name: Text) -> Bool {
   }
 }
 
+pub spec fn Scope.includes(self, other: Scope) -> Bool {
+  every name: Text {
+    if other.has(name) { @has(name) }
+  }
+}
+
 pub fn Scope.add(edit self, name: Text) {
+  claim @has(name) and @includes(old self)
+
   if name == any_name {
     self = :unrestricted
   } else if edit self is :only(names) {
@@ -77,4 +85,14 @@ pub fn License.permits(self, picture: Text, run: Run) -> Bool {
   @applies_to(picture, run)
     and @period.first <= run.period.first
     and run.period.last <= @period.last
+}
+
+// Whether this license permits all that the other does, for at least as many copies.
+pub spec fn License.includes(self, other: License) -> Bool {
+  @picture == other.picture
+    and @countries.includes(other.countries)
+    and @media.includes(other.media)
+    and @period.first <= other.period.first
+    and other.period.last <= @period.last
+    and if @limit is some(limit) { other.limit is some(smaller) and smaller <= limit }
 }
