@@ -1,0 +1,204 @@
+// Small random agencies, their three files, and a slow model of what they need. The model looks at
+// each day by itself, tries every set of licenses, and calls none of the program's code.
+import random
+import ./catalog { Catalog }
+import ./clearance { clear }
+import ./input { read_layouts, read_licenses, read_placements }
+import ./ledger { Ledger }
+import ./sheet { InputError }
+
+// A country or a medium is a position in one of these, and a set of them has a bit for each. Only
+// `everywhere` has the last bit.
+pub const countries = ["DE", "FR", "AT", "any"]
+pub const media = ["print", "web", "tv", "any"]
+pub const everywhere = 15
+
+// Days are the 1st to the 9th of January, and these stand for a license with no start or no end.
+const no_start = 0
+const no_end = 10
+
+pub data Bought { picture: Int, countries: Int, media: Int, first: Int, last: Int, limit: Int? }
+pub data Booking { country: Int, medium: Int, first: Int, last: Int, copies: Int }
+pub data Ad { campaign: Int, layout: Int, bookings: List<Booking> }
+
+// A row of the layouts file. It only lists layouts with lower numbers, so there's no cycle.
+pub data Contents { layout: Int, pictures: List<Int>, layouts: List<Int> }
+
+pub data Agency { licenses: List<Bought>, ads: List<Ad>, contents: List<Contents> }
+
+// One picture on one day. `licenses` has a bit for each license that permits it.
+pub data Need { licenses: Int, copies: Int }
+
+pub fn has_bit(set: Int, n: Int) -> Bool { ((set >> n) & 1) == 1 }
+
+// The lower numbers are the likelier, so that ads often compete for the same licenses.
+fn random_low(edit rng: random.Rng, count: Int) -> Int { min(rng.below(count), rng.below(count)) }
+
+fn random_booking(edit rng: random.Rng) -> Booking {
+  first = 1 + rng.below(6)
+  country = random_low(edit rng, 4)
+  medium = if rng.below(2) == 0 { 0 } else { random_low(edit rng, 4) }
+  Booking { country, medium, first, last: first + rng.below(4), copies: 1 + rng.below(9) }
+}
+
+fn random_ad(edit rng: random.Rng) -> Ad {
+  var bookings = List.filled_by(1 + rng.below(7) / 5, _ => random_booking(edit rng))
+  if rng.below(12) == 0 { bookings.push(bookings[0]) }
+  Ad { campaign: rng.below(3), layout: random_low(edit rng, 4), bookings }
+}
+
+fn random_scope(edit rng: random.Rng) -> Int {
+  if rng.below(5) < 3 { everywhere } else { 1 + rng.below(7) }
+}
+
+fn random_contents(edit rng: random.Rng) -> List<Contents> {
+  var rows = List<Contents>()
+  for layout in 0..4 {
+    for _ in 0..=random_low(edit rng, 3) {
+      count = if rng.below(4) == 0 { rng.below(3) } else { 1 }
+      pictures = List.filled_by(count, _ => random_low(edit rng, 3))
+      layouts = List.filled_by(layout, inner => Int(inner)).filter(_ => rng.below(3) == 0)
+      rows.push(Contents { layout, pictures, layouts })
+    }
+  }
+
+  rng.shuffle(edit rows)
+  rows
+}
+
+pub fn random_agency(edit rng: random.Rng) -> Agency {
+  licenses = List.filled_by(rng.below(8), _ => Bought {
+    picture: random_low(edit rng, 3),
+    countries: random_scope(edit rng),
+    media: random_scope(edit rng),
+    first: max(no_start, rng.below(8) - 2),
+    last: min(no_end, 5 + rng.below(8)),
+    limit: if rng.below(8) == 0 { none } else { some(1 + rng.below(14)) },
+  })
+
+  ads = List.filled_by(rng.below(7), _ => random_ad(edit rng))
+  Agency { licenses, ads, contents: random_contents(edit rng) }
+}
+
+pub fn Agency.shows(self, layout: Int, picture: Int) -> Bool {
+  @contents.any(row => {
+    row.layout == layout
+      and (row.pictures.has(picture) or row.layouts.any(inner => @shows(inner, picture)))
+  })
+}
+
+pub fn Agency.pictures_of(self, ad: Ad) -> List<Int> {
+  [0, 1, 2].filter(picture => @shows(ad.layout, picture))
+}
+
+pub fn Bought.permits(self, picture: Int, country: Int, medium: Int, day: Int) -> Bool {
+  @picture == picture
+    and has_bit(@countries, country)
+    and has_bit(@media, medium)
+    and @first <= day <= @last
+}
+
+pub fn Agency.need_on(self, picture: Int, booking: Booking, day: Int) -> Need {
+  var licenses = 0
+  for at, bought in @licenses {
+    if bought.permits(picture, booking.country, booking.medium, day) { licenses += 1 << at }
+  }
+
+  // Copy n goes out once n / copies of the run has passed.
+  days = booking.last - booking.first + 1
+  var copies = 0
+  for n in 0..booking.copies {
+    copies += Int(booking.first + n * days / booking.copies == day)
+  }
+
+  Need { licenses, copies }
+}
+
+pub fn Agency.needs(self, ad: Ad) -> List<Need> {
+  var needs = List<Need>()
+  for picture in @pictures_of(ad) {
+    for booking in ad.bookings {
+      for day in booking.first..=booking.last { needs.push(@need_on(picture, booking, day)) }
+    }
+  }
+
+  needs
+}
+
+// The fewest copies that have to go uncovered, with just the `kept` licenses. By Hall's theorem,
+// it's the most by which any set of licenses falls short of the needs that only they can meet.
+pub fn Agency.shortfall(self, needs: [Need], kept: Int = -1) -> Int {
+  var worst = 0
+  for set in 0..1 << @licenses.size {
+    var short = needs.sum(need => if (need.licenses & kept & ~set) == 0 { need.copies } else { 0 })
+    for at, bought in @licenses {
+      if has_bit(set & kept, at) { short -= bought.limit else 1000 }  // No agency here needs 1000.
+    }
+
+    worst = max(worst, short)
+  }
+
+  worst
+}
+
+fn scope_cell(set: Int, names: [Str; 4]) -> Text {
+  if set == everywhere { return "any" }
+
+  [0, 1, 2].filter(n => has_bit(set, n)).map(n => names[n]).join(";")
+}
+
+pub fn date_cell(day: Int) -> Text {
+  if day == no_start or day == no_end { "any" } else { "2027-01-0{day}" }
+}
+
+fn Agency.licenses_file(self) -> Text {
+  var text = "license,picture,countries,media,from,to,copies\n"
+  for at, bought in @licenses {
+    limit = if bought.limit is some(copies) { "{copies}" } else { Text("unlimited") }
+    text.add("L{at},pic{bought.picture},{scope_cell(bought.countries, countries)},")
+    text.add("{scope_cell(bought.media, media)},")
+    text.add("{date_cell(bought.first)},{date_cell(bought.last)},{limit}\n")
+  }
+
+  text
+}
+
+fn Agency.layouts_file(self) -> Text {
+  var text = "layout,pictures,layouts\n"
+  for row in @contents {
+    pictures = row.pictures.map(picture => "pic{picture}").join(";")
+    text.add("lay{row.layout},{if pictures.is_empty() { "none" } else { pictures[..] }},")
+    text.add("{row.layouts.map(inner => "lay{inner}").join(";")}\n")
+  }
+
+  text
+}
+
+// Every ad's first row comes before any ad's second, so that an ad's rows are apart.
+fn Agency.placements_file(self) -> Text {
+  var text = "placement,campaign,layout,country,medium,from,to,copies\n"
+  for row in 0..3 {
+    for at, ad in @ads {
+      booking = ad.bookings.get(row) else continue
+      text.add("P{at},C{ad.campaign},lay{ad.layout},")
+      text.add("{countries[booking.country]},{media[booking.medium]},")
+      text.add("{date_cell(booking.first)},{date_cell(booking.last)},{booking.copies}\n")
+    }
+  }
+
+  text
+}
+
+pub fn Agency.cleared_with(self, catalog: Catalog) -> Ledger {
+  clear(catalog, read_placements(@placements_file(), read_layouts(@layouts_file())))
+}
+
+pub fn Agency.cleared(self) -> Ledger { @cleared_with(read_licenses(@licenses_file())) }
+
+pub fn for_agencies(seed: u64, verify: fn(Agency, Ledger) fails InputError) {
+  var rng = random.new(seed)
+  for _ in 0..10 {
+    agency = random_agency(edit rng)
+    verify(agency, agency.cleared())
+  }
+}
