@@ -87,6 +87,13 @@ pub fn Agency.shows(self, layout: Int, picture: Int) -> Bool {
   })
 }
 
+pub fn Agency.contains(self, outer: Int, layout: Int) -> Bool {
+  outer == layout
+    or @contents.any(
+      row => row.layout == outer and row.layouts.any(inner => @contains(inner, layout))
+    )
+}
+
 pub fn Agency.pictures_of(self, ad: Ad) -> List<Int> {
   [0, 1, 2].filter(picture => @shows(ad.layout, picture))
 }

@@ -1,0 +1,195 @@
+// Reads the report back from its text, as a user would, and checks it against the slow model.
+import ./agencies { Ad, Agency, Booking, countries, date_cell, for_agencies, has_bit, media }
+import ./report { report }
+
+// A row of a section, with each cell under its heading.
+type Line = Map<Text, Text>
+
+// Columns have two spaces or more between them. A section that's left out has no lines.
+fn section(text: Str, title: Str) -> List<Line> {
+  (_, some(rest)) = text.cut_text("\n{title}\n") else return []
+  rows = rest.cut_text("\n\n").0.lines().map(row => {
+    row.split_text("  ").map(cell => Text(cell.trim())).filter(cell => not cell.is_empty())
+  })
+
+  expect rows.size > 1 and rows.all(row => row.size == rows[0].size)
+  rows[1..].map(row => Map.of_pairs(List.filled_by(row.size, at => (rows[0][at], row[at]))))
+}
+
+// Reads a count, or the number in a name such as P3, pic0 or 2027-01-09.
+fn number(cell: Str) -> Int {
+  digits = cell.bytes.split_where(byte => not byte.is_digit()).last() else panic("never empty")
+  digits.parse_digits(10) else panic("{cell} doesn't end with a number")
+}
+
+fn copies_in(lines: [Line]) -> Int { lines.sum(line => number(line["copies"])) }
+
+// The days of a booking on which one picture has the same licenses, as a set with a bit for each.
+data Part { picture: Int, days: Booking, licenses: Int }
+
+fn parts_of(agency: Agency, ad: Ad) -> List<Part> {
+  var parts = List<Part>()
+  for picture in agency.pictures_of(ad) {
+    for booking in ad.bookings {
+      for day in booking.first..=booking.last {
+        need = agency.need_on(picture, booking, day)
+        if day == booking.first or parts[parts.size - 1].licenses != need.licenses {
+          days = Booking { ..booking, first: day, copies: 0 }
+          parts.push(Part { picture, days, licenses: need.licenses })
+        }
+
+        edit days = parts[parts.size - 1].days
+        days.last = day
+        days.copies += need.copies
+      }
+    }
+  }
+
+  parts
+}
+
+fn Part.name(self) -> Text {
+  dates = if @days.first == @days.last {
+    date_cell(@days.first)
+  } else {
+    "{date_cell(@days.first)} to {date_cell(@days.last)}"
+  }
+
+  "pic{@picture} {countries[@days.country]} {media[@days.medium]} {dates}"
+}
+
+fn part_name(line: Line) -> Text {
+  "{line["picture"]} {line["country"]} {line["medium"]} {line["dates"]}"
+}
+
+fn of_ad(lines: [Line], ad: Int) -> List<Line> {
+  lines.filter(line => line["placement"] == "P{ad}")
+}
+
+test "a placement is NOT CLEARED exactly if it has an uncovered use" (seed: u64) {
+  for_agencies(seed, (agency, ledger) => {
+    text = report(ledger)
+    uncovered = section(text, "UNCOVERED USES")
+    lines = section(text, "PLACEMENTS")
+    expect lines.size == agency.ads.size
+    for at, ad in agency.ads {
+      is_cleared = of_ad(uncovered, at).is_empty()
+      expect is_cleared == ledger.outcomes[at].is_cleared()
+      expect lines[at].values() == [
+        "P{at}",
+        "C{ad.campaign}",
+        "lay{ad.layout}",
+        if is_cleared { "cleared" } else { "NOT CLEARED" },
+      ]
+    }
+
+    cleared = lines.count(line => line["status"] == "cleared")
+    expect text.starts_with("Cleared: {cleared} of {agency.ads.size} placement")
+  })
+}
+
+test "every day and copy of every picture is shown as assigned or as uncovered" (seed: u64) {
+  for_agencies(seed, (agency, ledger) => {
+    text = report(ledger)
+    (assigned, uncovered) = (section(text, "ASSIGNMENTS"), section(text, "UNCOVERED USES"))
+    expect (assigned + uncovered).all(line => number(line["placement"]) < agency.ads.size)
+    for at, ad in agency.ads {
+      parts = parts_of(agency, ad)
+      lines = of_ad(assigned + uncovered, at)
+      expect Set.of(lines.map(part_name)) == Set.of(parts.map(part => part.name()))
+
+      // Two of an ad's bookings may have parts with the same name.
+      for name, same in parts.group_by(part => part.name()) {
+        shown = lines.filter(line => part_name(line) == name)
+        expect copies_in(shown) == same.sum(part => part.days.copies)
+        expect shown.count(line => line["copies"] == "0")
+          == same.count(part => part.days.copies == 0)
+        for line in shown { expect_true_of(agency, ad, same[0], line) }
+      }
+    }
+  })
+}
+
+// Checks where a line says that its picture is, and the license or the reason that it gives.
+fn expect_true_of(agency: Agency, ad: Ad, part: Part, line: Line) {
+  found_in = number(line["found in"])
+  expect agency.contains(ad.layout, found_in)
+  expect agency.contents.any(row => row.layout == found_in and row.pictures.has(part.picture))
+
+  if line.get("license") is some(license) {
+    expect has_bit(part.licenses, number(license))
+  } else if part.licenses != 0 {
+    permitting =
+      List.filled_by(agency.licenses.size, at => Int(at)).filter(at => has_bit(part.licenses, at))
+    expect line["why"] == "used up: {permitting.map(at => "L{at}").join(", ")}"
+    expect line["copies"] != "0"
+  } else if agency.licenses.any(bought => bought.picture == part.picture) {
+    expect line["why"] == "outside each license's terms"
+  } else {
+    expect line["why"] == "no license"
+  }
+}
+
+fn from_license(lines: [Line], at: Int) -> List<Line> {
+  lines.filter(line => line["license"] == "L{at}")
+}
+
+test "the assignments keep to each print run, and add up to what PRINT RUNS shows" (seed: u64) {
+  for_agencies(seed, (agency, ledger) => {
+    text = report(ledger)
+    (assigned, uncovered) = (section(text, "ASSIGNMENTS"), section(text, "UNCOVERED USES"))
+    var expected = List<List<Text>>()
+    for at, bought in agency.licenses {
+      lines = from_license(assigned, at)
+      used = copies_in(lines)
+      if uncovered.any(line => line["why"].contains("L{at}")) { expect bought.limit == used }
+      limit = bought.limit else continue
+      expect used <= limit
+      if lines.is_empty() { continue }
+
+      campaigns = lines
+        .group_by(line => agency.ads[number(line["placement"])].campaign)
+        .map((campaign, its_lines) => "C{campaign} {copies_in(its_lines)}")
+      expected.push([
+        "L{at}",
+        "pic{bought.picture}",
+        "{limit}",
+        "{used}",
+        "{limit - used}",
+        campaigns.join("; "),
+      ])
+    }
+
+    expect section(text, "PRINT RUNS").map(line => line.values()) == expected
+  })
+}
+
+test "the licenses never needed are those with no assignment, each with its reason" (seed: u64) {
+  for_agencies(seed, (agency, ledger) => {
+    text = report(ledger)
+    (assigned, requests) = (section(text, "ASSIGNMENTS"), section(text, "EXTENSIONS TO REQUEST"))
+    parts = agency.ads.flat_map(ad => parts_of(agency, ad))
+    var expected = List<List<Text>>()
+    for at, bought in agency.licenses {
+      if not from_license(assigned, at).is_empty() { continue }
+
+      why = if parts.any(part => has_bit(part.licenses, at)) {
+        "other licenses cover its uses"
+      } else if parts.any(part => part.picture == bought.picture) {
+        "no use is within its terms"
+      } else {
+        "its picture is in no placement"
+      }
+
+      advice = if from_license(requests, at).is_empty() {
+        ""
+      } else {
+        ", but keep it for the extension above"
+      }
+
+      expected.push(["L{at}", "pic{bought.picture}", "{why}{advice}"])
+    }
+
+    expect section(text, "LICENSES NEVER NEEDED").map(line => line.values()) == expected
+  })
+}
