@@ -1,5 +1,7 @@
 // Reads the report back from its text, as a user would, and checks it against the slow model.
-import ./agencies { Ad, Agency, Booking, countries, date_cell, for_agencies, has_bit, media }
+import ./agencies {
+  Ad, Agency, Booking, Bought, countries, date_cell, everywhere, for_agencies, has_bit, media,
+}
 import ./report { report }
 
 // A row of a section, with each cell under its heading.
@@ -192,4 +194,193 @@ test "the licenses never needed are those with no assignment, each with its reas
 
     expect section(text, "LICENSES NEVER NEEDED").map(line => line.values()) == expected
   })
+}
+
+fn position(name: Str, names: [Str; 4]) -> Int { names.find(name) else panic("{name} is unknown") }
+
+fn scope_of(list: Str, names: [Str; 4]) -> Int {
+  var set = 0
+  for name in list.split_text(", ") {
+    set |= if name == "any" { everywhere } else { 1 << position(name, names) }
+  }
+
+  set
+}
+
+fn days_of(dates: Str) -> (Int, Int) {
+  (first, last) = dates.cut_text(" to ")
+  (number(first), number(last else first))
+}
+
+// The license that a line of EXTENSIONS TO REQUEST would leave us with.
+fn requested(agency: Agency, line: Line) -> Bought {
+  asks = line["ask for"].split_text("; ")
+  if line["license"] == "(new)" {
+    [its_countries, its_media, dates, copies] = asks else panic("a new license has four terms")
+    (first, last) = days_of(dates)
+    return Bought {
+      picture: number(line["picture"]),
+      countries: scope_of(its_countries, countries),
+      media: scope_of(its_media, media),
+      first,
+      last,
+      limit: number(copies.cut(' ').0),
+    }
+  }
+
+  var bought = agency.licenses[number(line["license"])]
+  expect line["picture"] == "pic{bought.picture}"
+  for ask in asks {
+    before = bought
+    match ask.words().list() {
+      ["add", "countries", ..] =>
+        bought.countries |= scope_of(ask.trim_prefix("add countries "), countries)
+      ["add", "media", ..] => bought.media |= scope_of(ask.trim_prefix("add media "), media)
+      ["start", "on", date] => bought.first = number(date)
+      ["end", "on", date] => bought.last = number(date)
+      [count, "more", "copy" | "copies"] =>
+        bought.limit = bought.limit.map(limit => limit + number(count))
+      else => panic("nobody could act on {ask}")
+    }
+
+    expect bought != before
+  }
+
+  bought
+}
+
+// The agency once it has got these requests, and has given up what the report says it may.
+fn after_acting(agency: Agency, text: Str, requests: [Line]) -> Agency {
+  spare = section(text, "LICENSES NEVER NEEDED").filter(line => not line["why"].contains("keep it"))
+  var licenses = requests.map(line => requested(agency, line))
+  for at, bought in agency.licenses {
+    if from_license(requests + spare, at).is_empty() { licenses.push(bought) }
+  }
+
+  Agency { ..agency, licenses }
+}
+
+fn is_all_cleared(agency: Agency) -> Bool {
+  agency.cleared().outcomes.all(outcome => outcome.is_cleared())
+}
+
+fn placements_of(request: Line) -> List<Int> {
+  request["placements"].split_text(", ").map(id => number(id))
+}
+
+test "getting what's printed clears every placement" (seed: u64) {
+  for_agencies(seed, (agency, ledger) => {
+    text = report(ledger)
+    requests = section(text, "EXTENSIONS TO REQUEST")
+    for at in 0..agency.licenses.size { expect from_license(requests, at).size <= 1 }
+    expect is_all_cleared(after_acting(agency, text, requests))
+  })
+}
+
+test "the requests that name a placement are enough to clear it, beside those already cleared" (
+  seed: u64,
+) {
+  for_agencies(seed, (agency, ledger) => {
+    text = report(ledger)
+    (uncovered, requests) =
+      (section(text, "UNCOVERED USES"), section(text, "EXTENSIONS TO REQUEST"))
+    var cleared = List<Ad>()
+    for at, ad in agency.ads {
+      if of_ad(uncovered, at).is_empty() { cleared.push(ad) }
+    }
+
+    for at, ad in agency.ads {
+      if of_ad(uncovered, at).is_empty() { continue }
+      after = after_acting(agency, text, requests.filter(line => placements_of(line).has(at)))
+      expect is_all_cleared(Agency { ..after, ads: cleared + [ad] })
+    }
+  })
+}
+
+// The least of a license that would permit a line of UNCOVERED USES.
+fn least_for(line: Line) -> Bought {
+  (first, last) = days_of(line["dates"])
+  Bought {
+    picture: number(line["picture"]),
+    countries: scope_of(line["country"], countries),
+    media: scope_of(line["medium"], media),
+    first,
+    last,
+    limit: number(line["copies"]),
+  }
+}
+
+fn widened(held: Bought, other: Bought) -> Bought {
+  Bought {
+    ..held,
+    countries: held.countries | other.countries,
+    media: held.media | other.media,
+    first: min(held.first, other.first),
+    last: max(held.last, other.last),
+  }
+}
+
+test "a request asks for nothing, and names no placement, that no uncovered use calls for" (
+  seed: u64,
+) {
+  for_agencies(seed, (agency, ledger) => {
+    text = report(ledger)
+    (assigned, uncovered) = (section(text, "ASSIGNMENTS"), section(text, "UNCOVERED USES"))
+    for request in section(text, "EXTENSIONS TO REQUEST") {
+      wanted = requested(agency, request)
+      helped = uncovered.filter(line => {
+        placements_of(request).has(number(line["placement"]))
+          and line["picture"] == request["picture"]
+          and widened(wanted, least_for(line)) == wanted
+      })
+
+      expect placements_of(request) == Set.of(helped.map(line => number(line["placement"]))).keys()
+
+      is_new = request["license"] == "(new)"
+      expect is_new == not agency.licenses.any(bought => bought.picture == wanted.picture)
+
+      var enough = if is_new {
+        least_for(helped[0])
+      } else {
+        agency.licenses[number(request["license"])]
+      }
+
+      for line in helped { enough = widened(enough, least_for(line)) }
+      expect wanted == Bought { ..enough, limit: wanted.limit }
+
+      used = copies_in(assigned.filter(line => line["license"] == request["license"]))
+      if wanted.limit is some(limit) and limit != enough.limit {
+        expect limit <= used + copies_in(helped)
+      }
+    }
+  })
+}
+
+// Otherwise the tests above could pass without meeting the lines that are easiest to get wrong.
+test "the random agencies have the rarer kinds of line" {
+  var met = Set<Text>()
+  for seed in 0..30 {
+    for_agencies(u64(seed), (_, ledger) => {
+      for entry in ledger.outcomes.flat_map(outcome => outcome.entries) {
+        if entry.grants.size > 1 { met.add("a shared use") }
+        if entry.use.run.copies == 0 and not entry.is_covered() { met.add("no copies, uncovered") }
+        if entry.use.run.copies == 0 and entry.is_covered() { met.add("no copies, assigned") }
+      }
+
+      for line in section(report(ledger), "EXTENSIONS TO REQUEST") {
+        if placements_of(line).size > 2 { met.add("many placements") }
+        if line["license"] == "(new)" and line["ask for"].cut(';').0.has(',') {
+          met.add("new countries")
+        }
+      }
+    })
+  }
+
+  expect met.keys().sorted() == [
+    "a shared use",
+    "many placements",
+    "new countries",
+    "no copies, assigned",
+    "no copies, uncovered",
+  ]
 }
