@@ -4,7 +4,7 @@ import unicode
 
 pub data InputError { line: Int?, message: Text }
 
-pub type Row { reader: read csv.Reader }
+pub type Row { reader: read csv.Reader, headings: [Text] }
 
 pub fn Row.error(self, message: Str) -> InputError { InputError { line: @reader.line, message } }
 
@@ -12,7 +12,9 @@ pub fn Row.error(self, message: Str) -> InputError { InputError { line: @reader.
 fn Row.text(self, column: Str) -> Str {
   from self
 
-  unicode.trim(@reader.get(column) else panic("the header was checked for each column"))
+  at = @headings.find_where(heading => heading == column)
+    else panic("the header was checked for each column")
+  unicode.trim(@reader.row[at])
 }
 
 pub fn Row.cell(self, column: Str) -> Text {
@@ -26,20 +28,41 @@ pub fn Row.list(self, column: Str) -> List<Text> {
   @text(column).split(';').map(name => Text(unicode.trim(name))).filter(name => not name.is_empty())
 }
 
+// Moves to the next row that isn't blank, or returns false if there's none.
+fn next_filled(edit reader: csv.Reader) -> Bool {
+  while reader.next() {
+    if not reader.row.all(cell => cell.is_blank()) { return true }
+  }
+
+  false
+}
+
 // Visits each row that isn't blank. Columns may be in any order, and other columns are ignored.
 pub fn each_row(text: Str, columns: [Str], visit: fn(Row) fails InputError) {
-  (header, _) = text.trim_start().cut('\n')
+  (first_line, _) = text.trim_prefix("\u{feff}").trim_start().cut('\n')
   {
-    var reader = csv.named_reader(text, csv.guess_separator(header))
-    reader.rename_columns(name => unicode.name_key(name))
+    var reader = csv.reader(text, csv.guess_separator(first_line))
+    headings: List<Text> = if next_filled(edit reader) {
+      reader.row.map(name => unicode.name_key(name))
+    } else {
+      []
+    }
+
     for column in columns {
-      if not reader.names.any(name => name == column) {
-        fail InputError { line: none, message: "there's no column named \"{column}\"" }
+      match headings.count(heading => heading == column) {
+        0 => fail InputError { line: none, message: "there's no column named \"{column}\"" }
+        1 => {}
+        else => fail InputError { line: reader.line, message: "two columns have the same name" }
       }
     }
 
-    while reader.next() {
-      if not reader.row.all(cell => cell.is_blank()) { visit(Row { reader }) }
+    while next_filled(edit reader) {
+      row = Row { reader, headings }
+      if reader.row.size != headings.size {
+        fail row.error("a row has a different number of cells than the header")
+      }
+
+      visit(row)
     }
   } catch csv.ParseError(problem) {
     fail InputError { line: problem.line, message: "{problem.kind.message()}" }

@@ -12,7 +12,18 @@ test "columns are found by name, as a spreadsheet saves them" {
   expect read_rows("\u{feff}Tags,Note, Name\r\na; b;,hello, x \r\n,,\r\n,,y\r\n") == ["x:a+b", "y:"]
 }
 
-test "semicolons or tabs may separate the cells" {
+test "a blank row is ignored, wherever it is and however many cells it has" {
+  blank = each("", "  ", ";", ";;;", " ; ")
+  expect read_rows("\u{feff}{blank}\nname;tags\n{blank}\nx;a\n{blank}") == ["x:a"]
+}
+
+test "only the columns that are read need names of their own" {
+  expect read_rows("note,name,Note,tags\n1,x,2,a\n") == ["x:a"]
+  expect read_rows("name,tags,Tags\nx,a,b\n") fails InputError { line: 1, .. }
+}
+
+test "semicolons, tabs or bars may separate the cells" {
+  expect read_rows("name|tags\nx|a;b\n") == ["x:a+b"]
   expect read_rows("name;tags\r\nx;\"a;b\"\r\n") == ["x:a+b"]
   expect read_rows("name\ttags\nx\ta;b\n") == ["x:a+b"]
 }
@@ -24,6 +35,7 @@ test "a mistake is reported with its line" {
     message: "the name cell is blank",
   }
 
+  expect read_rows("name,tags\nx\n") fails InputError { line: 2, .. }
   expect read_rows("name,tags\nx,a,b\n") fails InputError { line: 2, .. }
   expect read_rows("name,tags\n\"x,a\n") fails InputError { line: 2, .. }
 }
