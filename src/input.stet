@@ -63,7 +63,7 @@ fn read_period(row: Row, open_start: DayNumber? = none, open_end: DayNumber? = n
 
 fn read_copies(row: Row) -> Copies {
   cell = row.cell("copies")
-  if cell.to_int() is some(copies) and copies >= 1 { return copies }
+  if cell.bytes.parse_digits(10) is some(copies) and copies >= 1 { return copies }
   fail row.error(
     "\"{cell}\" isn't a number of copies, in plain digits, from 1 to {Int.max_value()}"
   )

@@ -46,6 +46,7 @@ test "a license that's unclear is refused" {
     ("L,p,DE,web,2027-02-29,any,1", `"2027-02-29" isn't a date`),
     ("L,p,DE,web,2027-02-02,2027-02-01,1", "the to date is before"),
     ("L,p,DE,web,any,any,0", `"0" isn't a number`),
+    ("L,p,DE,web,any,any,+500", `"+500" isn't a number`),
     ("L,p,DE,web,any,any,50.000", `"50.000" isn't a number`),
     ("L,p,DE,web,any,any,9223372036854775808", `"9223372036854775808" isn't a number`),
     ("L,p,DE,web,any,any,1\nL,p,AT,web,any,any,1", `license "L" is listed twice`),
