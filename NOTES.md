@@ -45,4 +45,6 @@ SPEC.md is a short brief. These are the choices that most change a result.
 - The first mistake in a file stops the run with no report. That includes a blank cell (but for one
   of a layout's two lists), a repeated license id, a layout that's unknown or contains itself, a name
   that's both a picture and a layout, and a placement whose rows differ in campaign or layout.
+- `none`, in any case, isn't a picture's id. A license for it is a mistake, and so is a layout's row
+  that lists it with other pictures.
 - A section of the report that has no rows is left out.

@@ -14,6 +14,9 @@ const latest_day: DayNumber = 2_932_896
 
 fn is_word(cell: Str, word: Str) -> Bool { cell.equals_no_case_ascii(word) }
 
+// A layout says this to have no pictures, so it can't be a picture's id too.
+fn is_no_picture(name: Str) -> Bool { is_word(name, "none") }
+
 // Countries and media match whatever their case, so each is kept in one spelling.
 fn medium_name(typed: Str) -> Text { unicode.name_key(typed) }
 
@@ -77,6 +80,7 @@ pub fn read_licenses(text: Str) -> Catalog {
 
     picture = row.cell("picture")
     if picture.has(';') { fail row.error("a license is for one picture") }
+    if is_no_picture(picture) { fail row.error("a picture can't be named \"none\"") }
 
     licenses.push(License {
       id,
@@ -101,7 +105,11 @@ pub fn read_layouts(text: Str) -> Layouts {
       )
     }
 
-    has_none = pictures is [only] and is_word(only, "none")
+    has_none = pictures.any(picture => is_no_picture(picture))
+    if has_none and pictures.size > 1 {
+      fail row.error("\"none\" can't be listed with other pictures")
+    }
+
     holds = Layout { pictures: if has_none { [] } else { pictures }, layouts: inner }
     rows.push(LayoutRow { name: row.cell("layout"), holds })
   })

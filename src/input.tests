@@ -79,6 +79,11 @@ test "a layout with no pictures has to say so" {
   expect layouts("a,None,").pictures_in("a") is some([])
 }
 
+test "a picture named none is refused, since a layout of it would need no license" {
+  expect complaint(() => licenses("L,None,FR,web,any,any,1")) == `a picture can't be named "none"`
+  expect complaint(() => layouts("a,beach;none,")) == `"none" can't be listed with other pictures`
+}
+
 test "rows with one id are one placement" {
   ads = placements("""
     P2,Spring,poster,de,print,2027-01-01,2027-01-31,5
