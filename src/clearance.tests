@@ -26,6 +26,11 @@ test "a placement that can't be cleared leaves its copies to one that can" {
   expect shortfalls([license(1, 10, 100), scarce_city], [doomed, beach(100)]) == [101, none]
 }
 
+test "a placement that only lacks days with no new copies leaves its copy too" {
+  on_time = placement("beach", [run(1, 5, 1)])
+  expect shortfalls([license(1, 5, 1)], [beach(1), on_time]) == [1, none]
+}
+
 test "an early placement gives up the only license that a later one can use" {
   late = placement("beach", [run(11, 20, 100)])
   expect shortfalls([license(1, 20, 100), license(1, 10, 100)], [beach(100), late]) == [none, none]

@@ -24,6 +24,21 @@ test "the nearest license is the one to extend" {
   expect asked([license(1, 2), license(30, 40)], [run(25, 26, 9)]) == [(1, license(25, 40))]
 }
 
+test "a license that needs one term changed is nearer than one that needs two" {
+  ad = [run(1, 10, 5)]
+  french_and_short = License { ..license(1, 9), countries: :only(["FR"]) }
+  expect asked([french_and_short, license(1, 2)], ad) == [(1, license(1, 10))]
+
+  french_web = License { ..license(1, 10), countries: :only(["FR"]), media: :only(["web"]) }
+  french_but_later = License { ..license(11, 20), countries: :only(["FR"]) }
+  expect asked([french_but_later, license(30, 40)], ad) == [(1, license(1, 40))]
+  expect asked([french_but_later, french_web], ad)[0].0 == 1
+}
+
+test "of two licenses that are as near, the one with enough copies left is extended" {
+  expect asked([license(1, 2, 8), license(1, 2, 9)], [run(3, 4, 9)]) == [(1, license(1, 4, 9))]
+}
+
 test "a picture with no license gets one new license for all its uses" {
   abroad = Run { ..run(20, 30, 5), country: "FR" }
   wanted = License { ..license(1, 30, 105), id: "new", countries: :only(["DE", "FR"]) }

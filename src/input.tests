@@ -34,6 +34,25 @@ test "a license with no restrictions permits the whole calendar" {
   expect ad.runs[0].country == any_name
 }
 
+test "a country or a medium has one spelling in both files, beyond ASCII too" {
+  [held] = licenses("L,beach,österreich,TÉLÉ,any,any,1") else panic("one row is one license")
+  [ad] =
+    placements("P,C,poster,ÖSTERREICH,Télé,2027-01-01,2027-01-01,1") else panic("and one placement")
+  expect held.permits("beach", ad.runs[0])
+}
+
+test "ids that differ in case are different" {
+  expect licenses("L,p,DE,web,any,any,1\nl,P,DE,web,any,any,1")
+      .map(held => "{held.id} {held.picture}")
+    == ["L p", "l P"]
+
+  pictures = try layouts("a,p;P,A\nA,q,").pictures_in("a")
+  expect pictures.map(picture => "{picture.id} {picture.found_in}") == ["p a", "P a", "q A"]
+
+  rest = "C,poster,DE,web,2027-01-01,2027-01-01,1"
+  expect placements("P,{rest}\np,{rest}").map(ad => ad.id) == ["P", "p"]
+}
+
 test "a license that's unclear is refused" {
   for (rows, start) in [
     ("L,p,,web,any,any,1", "the countries cell is blank"),
@@ -57,6 +76,7 @@ test "a license that's unclear is refused" {
 
 test "layouts that could hide a picture are refused" {
   expect complaint(() => layouts("a,b,\nb,c,")) == `"b" is both a picture and a layout`
+  expect complaint(() => layouts("b,c,\na,d,\na,e;b,")) == `"b" is both a picture and a layout`
   expect complaint(() => layouts("a,,b")) == `layout "a" contains "b", which has no row`
   expect complaint(() => layouts("a,,b\nb,,a")) == "a layout contains itself: a > b > a"
 }
@@ -99,6 +119,8 @@ test "a placement that's unclear is refused" {
   for (rows, start) in [
     (good.replace("poster", "typo"), `there's no layout named "typo"`),
     (good.replace("DE", "DE;AT"), "give each country a row of its own"),
+    (good.replace("DE", `"DE, AT"`), "give each country a row of its own"),
+    (good.replace("web", "web;tv"), "give each medium a row of its own"),
     (good.replace("2027-01-01", "any"), `"any" isn't a date`),
     (good.replace(",1", ",unlimited"), `"unlimited" isn't a number`),
     ("{good}\n{good.replace("poster", "inset")}", `placement "P" has another`),

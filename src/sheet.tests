@@ -12,6 +12,10 @@ test "columns are found by name, as a spreadsheet saves them" {
   expect read_rows("\u{feff}Tags,Note, Name\r\na; b;,hello, x \r\n,,\r\n,,y\r\n") == ["x:a+b", "y:"]
 }
 
+test "a no-break space around a name is dropped too" {
+  expect read_rows("name,tags\nx\u{a0},a\u{a0};b\n") == ["x:a+b"]
+}
+
 test "a blank row is ignored, wherever it is and however many cells it has" {
   blank = each("", "  ", ";", ";;;", " ; ")
   expect read_rows("\u{feff}{blank}\nname;tags\n{blank}\nx;a\n{blank}") == ["x:a"]
