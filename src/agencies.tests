@@ -158,7 +158,7 @@ pub fn date_cell(day: Int) -> Text {
   if day == no_start or day == no_end { "any" } else { "2027-01-0{day}" }
 }
 
-fn Agency.licenses_file(self) -> Text {
+pub fn Agency.licenses_file(self) -> Text {
   var text = "license,picture,countries,media,from,to,copies\n"
   for at, bought in @licenses {
     limit = if bought.limit is some(copies) { "{copies}" } else { Text("unlimited") }
@@ -170,7 +170,7 @@ fn Agency.licenses_file(self) -> Text {
   text
 }
 
-fn Agency.layouts_file(self) -> Text {
+pub fn Agency.layouts_file(self) -> Text {
   var text = "layout,pictures,layouts\n"
   for row in @contents {
     pictures = row.pictures.map(picture => "pic{picture}").join(";")
@@ -182,7 +182,7 @@ fn Agency.layouts_file(self) -> Text {
 }
 
 // Every ad's first row comes before any ad's second, so that an ad's rows are apart.
-fn Agency.placements_file(self) -> Text {
+pub fn Agency.placements_file(self) -> Text {
   var text = "placement,campaign,layout,country,medium,from,to,copies\n"
   for row in 0..3 {
     for at, ad in @ads {

@@ -1,5 +1,7 @@
 // These tests run the real main on a simulated machine.
+import random
 import server/scenarios { CommandResult, run_command, start_command, write_file }
+import ./agencies { random_agency }
 
 const example_licenses: [u8] = embed "../example/licenses.csv"
 const example_placements: [u8] = embed "../example/placements.csv"
@@ -31,6 +33,33 @@ test "it exits with 0 if every placement is cleared" with scenarios {
     result = run_command(arguments)
     expect result.exit_code == 0 and result.stdout.starts_with("Cleared: 1 of 1 placement\n")
     expect not result.stdout.contains("UNCOVERED")
+  })
+}
+
+test "the file's order decides, and a last placement that only lacks days exits with 1"
+    with scenarios {
+  with_example(() => {
+    first = "{placement_header}Z,C,collage,DE,print,2027-05-01,2027-05-01,99999\n"
+    write_file("placements", "{first}A,C,collage,DE,print,2027-05-01,2027-05-01,2\n")
+    expect run_command(arguments).stdout.contains("\nA          C         collage  NOT CLEARED\n")
+
+    write_file("placements", "{first}A,C,collage,DE,print,2027-06-30,2027-07-01,1\n")
+    result = run_command(arguments)
+    expect result.exit_code == 1 and result.stdout.contains(" 0  outside each license's terms\n")
+  })
+}
+
+test "any agency gets its report, and exits with 1 exactly if that says NOT CLEARED" (seed: u64)
+    with scenarios {
+  var rng = random.new(seed)
+  agency = random_agency(edit rng)
+  stdout = report(agency.cleared())
+  with_example(() => {
+    write_file("licenses", agency.licenses_file())
+    write_file("placements", agency.placements_file())
+    write_file("layouts", agency.layouts_file())
+    exit_code = if stdout.contains("NOT CLEARED") { 1 } else { 0 }
+    expect run_command(arguments) == CommandResult { exit_code, stdout }
   })
 }
 
