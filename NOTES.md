@@ -41,6 +41,7 @@ SPEC.md is a short brief. These are the choices that most change a result.
 - Copies are plain digits, at least 1, and all the placements' together have to fit in 63 bits.
 - Columns may be in any order and case, and other columns and blank rows are ignored. Cells may be
   separated by commas, semicolons, tabs or bars. Spaces around a cell are dropped.
+- A picture is "found in" the layout that lists it and is the fewest steps inside the placement's.
 - A layout may have several rows, which add up. So do a placement's, even if two are the same.
 - The first mistake in a file stops the run with no report. That includes a blank cell (but for one
   of a layout's two lists), a repeated license id, a layout that's unknown or contains itself, a name

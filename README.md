@@ -40,22 +40,42 @@ pictures at all, write `none`.
 [NOTES.md](NOTES.md) has the finer rules, and the open questions.
 
 ## How sure it is
+The proofs start from the rows that were read, and end at the values that the report prints. They
+don't show that the program never stops with a panic.
+
 **Proved:**
-- Every picture in a layout is found, however deep it is.
-- Dividing a run loses no day and no copy, and counts none twice.
-- A placement is cleared only if each of its pictures has been granted all of its copies, and a
-  license that allows it on every day in each country and medium.
+- A layout holds just what its rows list, all of them together.
+- Each placement is given exactly its layout's pictures, however deep they are: none is missed,
+  none is added, and none is there twice. The layout that one is "found in" is that layout or inside
+  it, and does list the picture.
+- Dividing a placement keeps each day and each copy exactly once, for each picture in each of its
+  rows. A part keeps its row's country and medium, and has its own days' share of the copies, which
+  is less than one copy away from an even spread.
+- Coverage never changes within a part, and division finds every license that allows it.
+- A placement is cleared exactly when all of its parts are fully granted. Each picture then has, in
+  each row and for each part, that part's own copies, from licenses that each allow it in that
+  country and medium on all of those days. One country's copies can't count under another's license.
 - A license is called never needed exactly when nothing is assigned to it.
+- Every uncovered use has an extension that names its placement and permits its country, medium and
+  days. No extension takes a right or a copy away from its license. That the extensions have enough
+  copies between them is only tested.
 
 **Checked on every run,** by a check that's proved to enforce them. If the search ever broke one,
 the program would stop with no report:
 - No license covers more copies than it allows.
 - Each license that a use is assigned to permits that use by itself, so terms are never mixed.
 
-**Only tested,** against a slow model on random agencies: that a placement which fits is cleared,
-that no more copies are uncovered than have to be, that the extensions clear everything, and that
-the licenses never needed are all that can be given up. Reading the files, which includes giving
-each placement its layout's pictures, and printing the report are only tested too.
+**Only tested,** against a slow model on small random agencies:
+- The search: a placement that fits is cleared, no more copies are uncovered than have to be, and the
+  licenses never needed are all that can be given up, with no coverage lost.
+- The report, which is read back from its text. It shows every day and copy as assigned or uncovered,
+  divides only where coverage changes, and gives the right totals and reasons. The exit code agrees
+  with it.
+- The extensions, as they're printed. Getting them all clears every placement, those that name a
+  placement are enough for it, and they ask for nothing that no uncovered use calls for.
+
+Reading cells into rows is only tested too, by those agencies and by examples. Which license is the
+nearest to extend, and which files are refused, are tested by examples.
 
 100,000 placements of 5,000 pictures take under 2 seconds. It's slower when many overlapping
 licenses for one picture run out: with 100 of them, about a second for each 1,000 placements.

@@ -9,7 +9,7 @@ pub data Layout { pictures: List<Text> = [], layouts: List<Text> = [] }
 // Some of what the named layout holds. It may have other rows too.
 pub data LayoutRow { name: Text, holds: Layout }
 
-// A picture, and the innermost layout that holds it.
+// A picture, and the nearest layout that lists it.
 pub data Picture { id: Text, found_in: Text }
 
 pub type Layouts { pub readonly by_name: Map<Text, Layout> }

@@ -20,6 +20,12 @@ test "pictures are found inside composites, and each is listed once" {
     == ["logo in poster", "beach in collage"]
 }
 
+test "a picture is found in the nearest layout that lists it" {
+  layouts =
+    layouts_of([("page", "", "a b"), ("a", "", "deep"), ("deep", "logo", ""), ("b", "logo", "")])
+  expect layouts.pictures_in("page") is some([Picture { found_in: "b", .. }])
+}
+
 test "a layout with no pictures differs from one that doesn't exist" {
   layouts = layouts_of([("words", "", "")])
   expect layouts.pictures_in("words") is some([])
