@@ -74,8 +74,9 @@ the program would stop with no report:
 - The extensions, as they're printed. Getting them all clears every placement, those that name a
   placement are enough for it, and they ask for nothing that no uncovered use calls for.
 
-Reading cells into rows is only tested too, by those agencies and by examples. Which license is the
-nearest to extend, and which files are refused, are tested by examples.
+Reading cells into rows, and passing what was read from one step to the next, are only tested too, by
+those agencies and by examples. Which license is the nearest to extend, and which files are refused,
+are tested by examples.
 
 100,000 placements of 5,000 pictures take under 2 seconds. It's slower when many overlapping
 licenses for one picture run out: with 100 of them, about a second for each 1,000 placements.
