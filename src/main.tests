@@ -49,6 +49,31 @@ test "the file's order decides, and a last placement that only lacks days exits 
   })
 }
 
+test "a print run isn't spent on copies that an unlimited license covers" with scenarios {
+  with_example(() => {
+    write_file("layouts", "layout,pictures,layouts\nad,beach,\n")
+    write_file(
+      "licenses",
+      """
+        license,picture,countries,media,from,to,copies
+        run,beach,DE;AT,print,any,any,1000
+        flat,beach,DE,print,any,any,unlimited
+        """,
+    )
+    write_file(
+      "placements",
+      """
+        {placement_header}P1,Alps,ad,AT,print,2027-03-01,2027-03-01,100
+        P2,Coast,ad,DE,print,2027-03-01,2027-03-01,5000
+        P3,Alps,ad,AT,web,2027-03-01,2027-03-01,500
+        """,
+    )
+    printed = run_command(arguments).stdout
+    expect printed.contains("\nrun      beach      1,000   100   900  Alps 100\n")
+    expect printed.contains("\nrun      beach    add media web  P3\n")
+  })
+}
+
 test "any agency gets its report, and exits with 1 exactly if that says NOT CLEARED" (seed: u64)
     with scenarios {
   var rng = random.new(seed)
