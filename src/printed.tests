@@ -166,6 +166,22 @@ test "the assignments keep to each print run, and add up to what PRINT RUNS show
   })
 }
 
+test "print runs pay only for the copies that no unlimited license we keep permits" (seed: u64) {
+  for_agencies(seed, (agency, ledger) => {
+    text = report(ledger)
+    spare = section(text, "LICENSES NEVER NEEDED")
+    var unlimited = 0
+    for at, bought in agency.licenses {
+      if bought.limit is none and from_license(spare, at).is_empty() { unlimited += 1 << at }
+    }
+
+    needs = agency.ads.flat_map(ad => agency.needs(ad))
+    to_pay_for = needs.sum(need => if (need.licenses & unlimited) == 0 { need.copies } else { 0 })
+    expect section(text, "PRINT RUNS").sum(line => number(line["used"]))
+      == to_pay_for - agency.shortfall(needs)
+  })
+}
+
 test "the licenses never needed are those with no assignment, each with its reason" (seed: u64) {
   for_agencies(seed, (agency, ledger) => {
     text = report(ledger)
