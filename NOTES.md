@@ -28,6 +28,8 @@ SPEC.md is a short brief. These are the choices that most change a result.
   used, and only the rest are reported as uncovered.
 - An ad with fewer copies than days has days on which no copy goes out. They still need a license
   that permits them, though it may be used up, and they're shown with 0 copies.
+- A print run isn't spent on a use that an unlimited license permits, unless that license is one of
+  those never needed.
 - A license's copies are one total, over all its countries, media and days.
 - Where either of two licenses could be given up, the later one in the file is the one that's named.
   A license that only covers part of a placement that isn't cleared still counts as needed.

@@ -86,15 +86,16 @@ pub fn Sharing.withdraw(edit self, pool: PoolId, copies: Copies) -> List<Grant> 
   grants
 }
 
-// Stops using the license if the others can take over all that it does. No pool loses a reserved
-// copy or its last license.
+// Stops using the license if the others can take over all that it does, and otherwise leaves it
+// with the copies that it had. No pool loses a reserved copy or its last license.
 pub fn Sharing.retire_if_spare(edit self, license: Size) {
   links = copy @stocks[license].links
   if links.any(link => @pools[@links[link].pool].links.size == 1) { return }
 
-  var displaced = links.map(link => @links[link])
+  held = links.map(link => @links[link])
   for link in links { @change(link, -@links[link].copies) }
   limit = replace(edit @stocks[license].room, 0)
+  var displaced = copy held
   if @rehouse(edit displaced) {
     for link in links {
       @pools[@links[link].pool].links.retain(other => other != link)
@@ -102,8 +103,12 @@ pub fn Sharing.retire_if_spare(edit self, license: Size) {
 
     @stocks[license].links.clear()
   } else {
+    // The copies that did fit elsewhere come back too, or they'd use up print runs for nothing.
     @stocks[license].room = limit
-    if not @rehouse(edit displaced) { panic("these copies all fitted before") }
+    for at, link in links {
+      _ = @withdraw(held[at].pool, held[at].copies - displaced[at].copies)
+      @change(link, held[at].copies)
+    }
   }
 }
 
