@@ -32,6 +32,11 @@ test "semicolons, tabs or bars may separate the cells" {
   expect read_rows("name\ttags\nx\ta;b\n") == ["x:a+b"]
 }
 
+test "another column's heading may have commas or a line break in it" {
+  expect read_rows("name;tags;Notes (who, when, where, why)\nx;a;\n") == ["x:a"]
+  expect read_rows("\"Art\ndirector\";name;tags\nJo;x;a\n") == ["x:a"]
+}
+
 test "a mistake is reported with its line" {
   expect read_rows("") fails InputError { line: none, message: `there's no column named "name"` }
   expect read_rows("name,tags\nx,\n\n ,a\n") fails InputError {
