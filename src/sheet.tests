@@ -37,6 +37,37 @@ test "another column's heading may have commas or a line break in it" {
   expect read_rows("\"Art\ndirector\";name;tags\nJo;x;a\n") == ["x:a"]
 }
 
+// What a person may type that also means something in a CSV file.
+table Mark   | text: Str {
+  word       | "note"
+  comma      | ", "
+  semicolon  | "; "
+  tab        | "\t"
+  bar        | "|"
+  quote      | "\""
+  line_break | "\n"
+}
+
+data OtherColumn { position: u8, heading: List<Mark>, cell: List<Mark> }
+
+test "other columns never change what's read, whatever they say" (
+  others: List<OtherColumn>,
+  has_blank_row: Bool,
+) {
+  var header: List<Text> = ["name", "tags"], row: List<Text> = ["x", "a;b"]
+  for other in others {
+    at = Int(other.position) % (header.size + 1)
+    header.insert(at, other.heading.map(mark => mark.text).join(""))
+    row.insert(at, other.cell.map(mark => mark.text).join(""))
+  }
+
+  var writer = csv.Writer.for_programs(each(',', ';', '\t', '|'))
+  if has_blank_row { writer.write_row(header.map(_ => Text(""))) }
+  writer.write_row(header)
+  writer.write_row(row)
+  expect read_rows(writer.take_text()) == ["x:a+b"]
+}
+
 test "a mistake is reported with its line" {
   expect read_rows("") fails InputError { line: none, message: `there's no column named "name"` }
   expect read_rows("name,tags\nx,\n\n ,a\n") fails InputError {
