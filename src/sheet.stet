@@ -37,17 +37,30 @@ fn next_filled(edit reader: csv.Reader) -> Bool {
   false
 }
 
+fn read_headings(edit reader: csv.Reader) -> List<Text> {
+  if next_filled(edit reader) { reader.row.map(name => unicode.name_key(name)) } else { [] }
+}
+
+const separators: List<csv.Separator> = [',', ';', '\t', '|']
+
+// Returns the separator that finds the most of the columns in the header. Counting cells wouldn't
+// do, since another column's heading may be full of commas.
+fn separator_of(text: Str, columns: [Str]) -> csv.Separator {
+  separators.max_by(separator => {
+    var reader = csv.reader(text, separator)
+    headings = read_headings(edit reader) catch _ { return (-1, false) }
+    found: Int = columns.count(column => headings.any(heading => heading == column))
+
+    // A tab wins a tie. The other only seems to fit because tabs are trimmed from a heading.
+    (found, separator == '\t')
+  }) else panic("there are separators")
+}
+
 // Visits each row that isn't blank. Columns may be in any order, and other columns are ignored.
 pub fn each_row(text: Str, columns: [Str], visit: fn(Row) fails InputError) {
-  (first_line, _) = text.trim_prefix("\u{feff}").trim_start().cut('\n')
+  var reader = csv.reader(text, separator_of(text, columns))
   {
-    var reader = csv.reader(text, csv.guess_separator(first_line))
-    headings: List<Text> = if next_filled(edit reader) {
-      reader.row.map(name => unicode.name_key(name))
-    } else {
-      []
-    }
-
+    headings = read_headings(edit reader)
     for column in columns {
       match headings.count(heading => heading == column) {
         0 => fail InputError { line: none, message: "there's no column named \"{column}\"" }

@@ -35,6 +35,7 @@ test "semicolons, tabs or bars may separate the cells" {
 test "another column's heading may have commas or a line break in it" {
   expect read_rows("name;tags;Notes (who, when, where, why)\nx;a;\n") == ["x:a"]
   expect read_rows("\"Art\ndirector\";name;tags\nJo;x;a\n") == ["x:a"]
+  expect read_rows("name\t, \ttags\nx\t\ta\n") == ["x:a"]
 }
 
 // What a person may type that also means something in a CSV file.
@@ -78,4 +79,5 @@ test "a mistake is reported with its line" {
   expect read_rows("name,tags\nx\n") fails InputError { line: 2, .. }
   expect read_rows("name,tags\nx,a,b\n") fails InputError { line: 2, .. }
   expect read_rows("name,tags\n\"x,a\n") fails InputError { line: 2, .. }
+  expect read_rows(`"name","tags`) fails InputError { line: 1, message: "a quote isn't closed" }
 }
