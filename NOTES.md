@@ -11,6 +11,16 @@ SPEC.md is a short brief. These are the choices that most change a result.
 3. **May two licenses share one use's copies?** Yes, if each of them alone permits its picture,
    country, medium and days. Adding up two print runs isn't taken to be mixing terms.
 4. **Does a picture that's in a layout twice use two copies?** No. A copy is a copy of the ad.
+5. **Does an ad that stays up count against the next license too?** No, only against the one for the
+   day that it goes up. Three billboards that go up in January are cleared for the rest of the year
+   by a license for one copy, even a used-up one. Counting them again would refuse them.
+6. **May an unlimited license be called never needed because a print run could do its work?** Yes,
+   if it's later in the file. The print run is then spent instead, and the report may ask for more
+   copies of it that keeping the unlimited license would save. Giving up print runs first would
+   avoid that. So does listing unlimited licenses first.
+7. **Should the requests be the cheapest set?** They aren't, as there are no prices. One request may
+   make another unnecessary. Requests for one license are merged, so French print in 2027 and German
+   TV in 2030 ask for both media in both countries until 2030. Separate licenses would ask for less.
 
 ## Rules that must always hold
 1. No license covers more copies than it allows.
@@ -35,14 +45,15 @@ SPEC.md is a short brief. These are the choices that most change a result.
   A license that only covers part of a placement that isn't cleared still counts as needed.
 - An uncovered use extends the license for its picture that needs the fewest of countries, media and
   dates changed, then the fewest days added, then no more copies. Only a picture with no license gets
-  a new one. Requests for one license are merged, and aren't always the smallest that would do.
+  a new one.
 - A license that was never needed may still be the one to extend, and the report then says to keep it.
 - Countries and media are names, matched whatever their case. There are no regions: EU doesn't
   include DE. Ids of licenses, pictures, layouts and placements have to match exactly.
 - A placement's country or medium may be `any`, which only a license for `any` permits.
 - Copies are plain digits, at least 1, and all the placements' together have to fit in 63 bits.
 - Columns may be in any order and case, and other columns and blank rows are ignored. Cells may be
-  separated by commas, semicolons, tabs or bars. Spaces around a cell are dropped.
+  separated by commas, semicolons, tabs or bars. Spaces around a cell's text are dropped, but a
+  quoted cell can't have any outside its quotes.
 - A picture is "found in" the layout that lists it and is the fewest steps inside the placement's.
 - A layout may have several rows, which add up. So do a placement's, even if two are the same.
 - The first mistake in a file stops the run with no report. That includes a blank cell (but for one

@@ -62,12 +62,14 @@ don't show that the program never stops with a panic.
 
 **Checked on every run,** by a check that's proved to enforce them. If the search ever broke one,
 the program would stop with no report:
-- No license covers more copies than it allows.
+- No license covers more copies than it allows. A copy counts once, on the day that it goes out,
+  however long it then stays up.
 - Each license that a use is assigned to permits that use by itself, so terms are never mixed.
 
 **Only tested,** against a slow model on small random agencies:
 - The search: a placement that fits is cleared, no more copies are uncovered than have to be, and the
-  licenses never needed are all that can be given up, with no coverage lost.
+  licenses never needed are all that can be given up, with no coverage lost. A print run isn't spent
+  where an unlimited license that's kept would do.
 - The report, which is read back from its text. It shows every day and copy as assigned or uncovered,
   divides only where coverage changes, and gives the right totals and reasons. The exit code agrees
   with it.
@@ -79,4 +81,5 @@ those agencies and by examples. Which license is the nearest to extend, and whic
 are tested by examples.
 
 100,000 placements of 5,000 pictures take under 2 seconds. It's slower when many overlapping
-licenses for one picture run out: with 100 of them, about a second for each 1,000 placements.
+licenses for one picture run out. For 100,000 placements of that picture, 10 such licenses take
+under a second, 30 take 4 seconds, and 100 take 40.
