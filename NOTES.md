@@ -1,26 +1,10 @@
 # Notes
 
 ## Open questions
-SPEC.md is a short brief. These are the choices that most change a result.
-
-1. **When does a placement use its copies?** The brief divides placements by date, but doesn't say
-   how their copies divide. They're spread evenly over the days, rounding toward the start. If the
-   owner's licensors count a whole print run against every license that it touches, this counts too few.
-2. **Who gets a print run that's too small for everyone?** The placement that's earlier in the file,
-   provided that it can be cleared in full. That doesn't always clear the most placements.
-3. **May two licenses share one use's copies?** Yes, if each of them alone permits its picture,
-   country, medium and days. Adding up two print runs isn't taken to be mixing terms.
-4. **Does a picture that's in a layout twice use two copies?** No. A copy is a copy of the ad.
-5. **Does an ad that stays up count against the next license too?** No, only against the one for the
-   day that it goes up. Three billboards that go up in January are cleared for the rest of the year
-   by a license for one copy, even a used-up one. Counting them again would refuse them.
-6. **May an unlimited license be called never needed because a print run could do its work?** Yes,
+1. **May an unlimited license be called never needed because a print run could do its work?** Yes,
    if it's later in the file. The print run is then spent instead, and the report may ask for more
    copies of it that keeping the unlimited license would save. Giving up print runs first would
    avoid that. So does listing unlimited licenses first.
-7. **Should the requests be the cheapest set?** They aren't, as there are no prices. One request may
-   make another unnecessary. Requests for one license are merged, so French print in 2027 and German
-   TV in 2030 ask for both media in both countries until 2030. Separate licenses would ask for less.
 
 ## Rules that must always hold
 1. No license covers more copies than it allows.
@@ -34,8 +18,15 @@ SPEC.md is a short brief. These are the choices that most change a result.
 7. We could give up all the licenses that are called never needed, together, and lose no coverage.
 
 ## Other rules
+- A placement's copies are spread evenly over its days, rounding toward the start.
+- A print run that's too small for everyone goes to the placement that's earlier in the file,
+  provided that it can be cleared in full. That doesn't always clear the most placements.
+- Two licenses may share one use's copies, if each of them alone permits its picture, country, medium
+  and days. Adding up two print runs isn't mixing terms.
+- A copy is a copy of the ad, so a picture that's in a layout twice uses one copy.
 - Placements that aren't cleared share what's left afterward, in file order. Those copies count as
   used, and only the rest are reported as uncovered.
+- A copy counts only against the license for the day that it goes out, however long it stays up.
 - An ad with fewer copies than days has days on which no copy goes out. They still need a license
   that permits them, though it may be used up, and they're shown with 0 copies.
 - A print run isn't spent on a use that an unlimited license permits, unless that license is one of
@@ -46,6 +37,9 @@ SPEC.md is a short brief. These are the choices that most change a result.
 - An uncovered use extends the license for its picture that needs the fewest of countries, media and
   dates changed, then the fewest days added, then no more copies. Only a picture with no license gets
   a new one.
+- Requests for one license are merged, so French print in 2027 and German TV in 2030 ask for both
+  media in both countries until 2030. They needn't be the cheapest set, and one may make another
+  unnecessary.
 - A license that was never needed may still be the one to extend, and the report then says to keep it.
 - Countries and media are names, matched whatever their case. There are no regions: EU doesn't
   include DE. Ids of licenses, pictures, layouts and placements have to match exactly.

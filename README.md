@@ -30,6 +30,14 @@ important placements first: if copies are short, they go to the earliest that ca
     placement,campaign,layout,country,medium,from,to,copies
     P-1,Summer,summer-page,DE,print,2027-05-01,2027-05-31,60000
 
+The files can't say whether a copy stays up, so a copy counts only against the license for the day
+that it goes out. In a single row, three billboards that go up in January are cleared for the rest of
+the year by a license for one copy, even a used-up one. So enter billboards as one row for each
+license's term, each with the full number of copies.
+
+    P-2,Summer,summer-page,DE,outdoor,2027-01-01,2027-01-31,3
+    P-2,Summer,summer-page,DE,outdoor,2027-02-01,2027-12-31,3
+
 **Layouts** list their own pictures, and the layouts that are reused inside them. For one with no
 pictures at all, write `none`.
 
