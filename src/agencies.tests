@@ -80,6 +80,27 @@ pub fn random_agency(edit rng: random.Rng) -> Agency {
   Agency { licenses, ads, contents: random_contents(edit rng) }
 }
 
+// One picture, whose print licenses overlap in some countries and are nearly used up. The ads in
+// other media need extensions, which then compete for what room there is.
+fn crowded_agency(edit rng: random.Rng) -> Agency {
+  licenses = List.filled_by(3 + rng.below(4), _ => Bought {
+    picture: 0,
+    countries: 1 + rng.below(7),
+    media: 1,
+    first: max(no_start, rng.below(16) - 11),
+    last: min(no_end, 5 + rng.below(16)),
+    limit: if rng.below(12) == 0 { none } else { some(3 + rng.below(10)) },
+  })
+
+  ads = List.filled_by(4 + rng.below(5), _ => {
+    medium = max(0, rng.below(5) - 2)
+    booking = Booking { ..random_booking(edit rng), country: rng.below(3), medium }
+    Ad { campaign: 0, layout: 0, bookings: [booking] }
+  })
+
+  Agency { licenses, ads, contents: [Contents { layout: 0, pictures: [0], layouts: [] }] }
+}
+
 pub fn Agency.shows(self, layout: Int, picture: Int) -> Bool {
   @contents.any(row => {
     row.layout == layout
@@ -204,8 +225,8 @@ pub fn Agency.cleared(self) -> Ledger { @cleared_with(read_licenses(@licenses_fi
 
 pub fn for_agencies(seed: u64, verify: fn(Agency, Ledger) fails InputError) {
   var rng = random.new(seed)
-  for _ in 0..10 {
-    agency = random_agency(edit rng)
+  for round in 0..15 {
+    agency = if round < 10 { random_agency(edit rng) } else { crowded_agency(edit rng) }
     verify(agency, agency.cleared())
   }
 }

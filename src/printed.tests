@@ -1,6 +1,6 @@
 // Reads the report back from its text, as a user would, and checks it against the slow model.
 import ./agencies {
-  Ad, Agency, Booking, Bought, countries, date_cell, everywhere, for_agencies, has_bit, media,
+  Ad, Agency, Booking, Bought, Need, countries, date_cell, everywhere, for_agencies, has_bit, media,
 }
 import ./report { report }
 
@@ -185,8 +185,9 @@ test "print runs pay only for the copies that no unlimited license we keep permi
 test "the licenses never needed are those with no assignment, each with its reason" (seed: u64) {
   for_agencies(seed, (agency, ledger) => {
     text = report(ledger)
-    (assigned, requests) = (section(text, "ASSIGNMENTS"), section(text, "EXTENSIONS TO REQUEST"))
+    assigned = section(text, "ASSIGNMENTS")
     parts = agency.ads.flat_map(ad => parts_of(agency, ad))
+    kept = load_in(agency, text).licenses_to_keep(text)
     var expected = List<List<Text>>()
     for at, bought in agency.licenses {
       if not from_license(assigned, at).is_empty() { continue }
@@ -199,12 +200,7 @@ test "the licenses never needed are those with no assignment, each with its reas
         "its picture is in no placement"
       }
 
-      advice = if from_license(requests, at).is_empty() {
-        ""
-      } else {
-        ", but keep it for the extension above"
-      }
-
+      advice = if has_bit(kept, at) { ", but keep it for the extension above" } else { "" }
       expected.push(["L{at}", "pic{bought.picture}", "{why}{advice}"])
     }
 
@@ -372,6 +368,119 @@ test "a request asks for nothing, and names no placement, that no uncovered use 
   })
 }
 
+// What the licenses have to carry. `covered` may go to any license that permits it today. The other
+// lists have an item for each license: the copies assigned to it, and those its request is for.
+data Load { agency: Agency, covered: List<Need>, used: List<Int>, uncovered: List<Int> }
+
+// Works that out from the assignments and the uncovered uses, without looking at the requests.
+fn load_in(agency: Agency, text: Str) -> Load {
+  assigned = section(text, "ASSIGNMENTS")
+  covered = assigned.map(line => {
+    day = days_of(line["dates"]).0
+    (country, medium) = (position(line["country"], countries), position(line["medium"], media))
+    booking = Booking { country, medium, first: day, last: day, copies: number(line["copies"]) }
+    agency.need_on(number(line["picture"]), booking, day)
+  })
+
+  used = List.filled_by(agency.licenses.size, at => copies_in(from_license(assigned, at)))
+  var extended = copy agency.licenses, uncovered = List.filled(agency.licenses.size, 0)
+  for line in section(text, "UNCOVERED USES") {
+    (use, copies) = (least_for(line), number(line["copies"]))
+    var choices = List<(Int, Int, Bool, Int)>()
+    for at, held in extended {
+      if held.picture != use.picture { continue }
+      wider = widened(held, use)
+      days = (wider.last - wider.first) - (held.last - held.first)
+      changes = Int(wider.countries != held.countries) + Int(wider.media != held.media)
+      grows = held.limit is some(limit) and used[at] + uncovered[at] + copies > limit
+      choices.push((changes + Int(days > 0), days, grows, at))
+    }
+
+    (_, _, _, nearest) = choices.min() else continue
+    extended[nearest] = widened(extended[nearest], use)
+    uncovered[nearest] += copies
+  }
+
+  Load { agency, covered, used, uncovered }
+}
+
+// How many copies can't fit on the `kept` licenses, if we buy that many `more` of each.
+fn Load.shortfall(self, more: [Int], kept: Int = -1) -> Int {
+  staying =
+    List.filled_by(more.size, at => Need { licenses: 1 << at, copies: @uncovered[at] - more[at] })
+  @agency.shortfall(@covered + staying, kept)
+}
+
+// The copies that each license would lack if none were moved.
+fn Load.lacking_in_place(self) -> List<Int> {
+  List.filled_by(@used.size, at => {
+    if @agency.licenses[at].limit is some(limit) {
+      max(0, @used[at] + @uncovered[at] - limit)
+    } else {
+      0
+    }
+  })
+}
+
+// The copies that each license lacks once each, in turn, has had all the room that it can use.
+fn Load.lacking(self, kept: Int = -1) -> List<Int> {
+  var more = @lacking_in_place()
+  for at in 0..more.size {
+    if replace(edit more[at], 0) > 0 { more[at] = @shortfall(more, kept) }
+  }
+
+  more
+}
+
+// Returns a set with a bit for each license, but for those that the report should let us give up.
+fn Load.licenses_to_keep(self, text: Str) -> Int {
+  named = section(text, "ASSIGNMENTS") + section(text, "EXTENSIONS TO REQUEST")
+  lacking = @lacking()
+  var kept = -1
+  for at in reverse 0..lacking.size {
+    if not from_license(named, at).is_empty() { continue }
+    fewer = kept & ~(1 << at)
+    without = @lacking(fewer)
+    is_higher = List.filled_by(lacking.size, each => without[each] > lacking[each])
+    if not is_higher.has(true) { kept = fewer }
+  }
+
+  kept
+}
+
+// The copies that the report asks for, for each license.
+fn more_copies(agency: Agency, text: Str) -> List<Int> {
+  var more = List.filled(agency.licenses.size, 0)
+  for request in section(text, "EXTENSIONS TO REQUEST") {
+    if request["license"] == "(new)" { continue }
+    at = number(request["license"])
+    more[at] = (requested(agency, request).limit else 0) - (agency.licenses[at].limit else 0)
+  }
+
+  more
+}
+
+test "a request asks for what's lacking once room is made, for earlier licenses first" (seed: u64) {
+  for_agencies(seed, (agency, ledger) => {
+    text = report(ledger)
+    expect more_copies(agency, text) == load_in(agency, text).lacking()
+  })
+}
+
+test "the copies asked for are enough, and no request could do with one fewer" (seed: u64) {
+  for_agencies(seed, (agency, ledger) => {
+    text = report(ledger)
+    (load, more) = (load_in(agency, text), more_copies(agency, text))
+    expect load.shortfall(more) == 0
+    for at, copies in more {
+      if copies == 0 { continue }
+      var fewer = copy more
+      fewer[at] -= 1
+      expect load.shortfall(fewer) > 0
+    }
+  })
+}
+
 // Otherwise the tests above could pass without meeting the lines that are easiest to get wrong.
 test "the random agencies have the rarer kinds of line" {
   var met = Set<Text>()
@@ -399,4 +508,34 @@ test "the random agencies have the rarer kinds of line" {
     "no copies, assigned",
     "no copies, uncovered",
   ]
+}
+
+test "the random agencies have the rarer ways of making room" {
+  var met = Set<Text>()
+  for seed in 0..30 {
+    for_agencies(u64(seed), (agency, ledger) => {
+      text = report(ledger)
+      load = load_in(agency, text)
+      (before, after) = (load.lacking_in_place(), load.lacking())
+      for at in 0..after.size {
+        if 0 < after[at] < before[at] { met.add("some room") }
+        if 0 == after[at] < before[at] { met.add("enough room") }
+
+        var alone = copy before
+        alone[at] = 0
+        if load.shortfall(alone) < after[at] { met.add("room that an earlier request got") }
+      }
+
+      if before == after { return }
+      (kept, requests) = (load.licenses_to_keep(text), section(text, "EXTENSIONS TO REQUEST"))
+      for line in section(text, "LICENSES NEVER NEEDED") {
+        at = number(line["license"])
+        if not from_license(requests, at).is_empty() { continue }
+        if has_bit(kept, at) { met.add("a spare license kept") }
+      }
+    })
+  }
+
+  expect met.keys().sorted()
+    == ["a spare license kept", "enough room", "room that an earlier request got", "some room"]
 }
