@@ -1,10 +1,10 @@
 # Notes
 
 ## Open questions
-1. **May an unlimited license be called never needed because a print run could do its work?** Yes,
-   if it's later in the file. The print run is then spent instead, and the report may ask for more
-   copies of it that keeping the unlimited license would save. Giving up print runs first would
-   avoid that. So does listing unlimited licenses first.
+1. **May an earlier request take the copies that a later request has left on its own license?** No.
+   The later one's uncovered copies count against its license first, and only what's left after that
+   is room. So making room never raises a request. The other reading would ask for as many copies in
+   all, but more of them from the later license.
 
 ## Rules that must always hold
 1. No license covers more copies than it allows.
@@ -14,8 +14,11 @@
 4. Dividing a placement loses no day and no copy, and counts none twice.
 5. A placement isn't refused if the licenses could cover it along with the cleared placements above
    it, and no more copies are called uncovered than have to be.
-6. If we get every extension that's listed, every placement is cleared.
+6. If we get every extension that's listed, and give up every license called never needed that isn't
+   marked "keep it", every placement is cleared. The requests that name a placement are enough for it.
 7. We could give up all the licenses that are called never needed, together, and lose no coverage.
+8. No request could ask for one copy fewer by moving covered copies among the licenses that we hold,
+   on their present terms, without another request asking for more.
 
 ## Other rules
 - A placement's copies are spread evenly over its days, rounding toward the start.
@@ -33,14 +36,24 @@
   those never needed.
 - A license's copies are one total, over all its countries, media and days.
 - Where either of two licenses could be given up, the later one in the file is the one that's named.
-  A license that only covers part of a placement that isn't cleared still counts as needed.
+  A license that only covers part of a placement that isn't cleared still counts as needed. An
+  unlimited license may be called never needed because a print run can do its work.
 - An uncovered use extends the license for its picture that needs the fewest of countries, media and
-  dates changed, then the fewest days added, then no more copies. Only a picture with no license gets
-  a new one.
+  dates changed, then the fewest days added, then no more copies before any are moved. Only a picture
+  with no license gets a new one.
+- A request asks only for the copies that are still lacking once room has been made on its license,
+  and says nothing of copies if none are. To make room, covered copies may move to any other license
+  that permits them on its present terms, even one that's never needed, and that one may pass copies
+  on in turn. Uncovered copies stay with their request, and count against its license.
+- If the same room could lower either of two requests, the one whose license is earlier in the file
+  gets all that it can use first.
+- PRINT RUNS and ASSIGNMENTS show the copies before any are moved.
 - Requests for one license are merged, so French print in 2027 and German TV in 2030 ask for both
   media in both countries until 2030. They needn't be the cheapest set, and one may make another
   unnecessary.
-- A license that was never needed may still be the one to extend, and the report then says to keep it.
+- A license that was never needed is marked "keep it" if it's to be extended, or if the requests count
+  on its copies. Going from the last in the file to the first, each is left unmarked if no request
+  would be higher without it and those already left unmarked.
 - Countries and media are names, matched whatever their case. There are no regions: EU doesn't
   include DE. Ids of licenses, pictures, layouts and placements have to match exactly.
 - A placement's country or medium may be `any`, which only a license for `any` permits.

@@ -12,6 +12,9 @@ That prints [example/report.txt](example/report.txt). The exit code is 0 if ever
 cleared, 1 if any isn't, 2 for a mistake in the command or a file, and 3 if the report couldn't be
 written.
 
+A request asks only for the copies that we'd still lack after moving covered copies to other licenses
+that we hold. If that counts on a license that was never needed, the report says to keep it.
+
 ## The files
 All three are UTF-8 CSV with a header. Dates are written as 2027-03-31, and both `from` and `to` are
 included. A list has semicolons between its names.
@@ -67,6 +70,7 @@ don't show that the program never stops with a panic.
 - Every uncovered use has an extension that names its placement and permits its country, medium and
   days. No extension takes a right or a copy away from its license. That the extensions have enough
   copies between them is only tested.
+- Making room on a license changes nothing in its request but the copies, and never raises those.
 
 **Checked on every run,** by a check that's proved to enforce them. If the search ever broke one,
 the program would stop with no report:
@@ -81,8 +85,11 @@ the program would stop with no report:
 - The report, which is read back from its text. It shows every day and copy as assigned or uncovered,
   divides only where coverage changes, and gives the right totals and reasons. The exit code agrees
   with it.
-- The extensions, as they're printed. Getting them all clears every placement, those that name a
-  placement are enough for it, and they ask for nothing that no uncovered use calls for.
+- The extensions, as they're printed. Getting them all clears every placement, even if we give up the
+  licenses never needed that aren't marked "keep it". Those that name a placement are enough for it,
+  and they ask for nothing that no uncovered use calls for.
+- Making room: no request could do with one copy fewer unless another asked for more, the earlier
+  license gets the room first, and just the right licenses are marked "keep it".
 
 Reading cells into rows, and passing what was read from one step to the next, are only tested too, by
 those agencies and by examples. Which license is the nearest to extend, and which files are refused,

@@ -1,4 +1,4 @@
-// The owner's cases, each with its whole report.
+// Worked cases, from the rows of the files to the report's text.
 import ./clearance { clear }
 import ./input { read_layouts, read_licenses, read_placements }
 import ./report { report }
@@ -323,4 +323,37 @@ test "a spare license isn't kept for a request that has room without it" {
     P1         beach    ad        AT       print   2027-05-01     100  L1
     P2         beach    ad        DE       print   2027-05-01     900  L1
     """
+}
+
+test "a license's own uncovered copies count against it, so an earlier request can't push them out" {
+  licenses = """
+    L1,beach,DE;AT,print,2027-01-01,2027-12-31,1000
+    L2,beach,DE;FR,print,2027-01-01,2027-12-31,600
+    """
+  placements = """
+    P1,Summer,ad,AT,print,2027-05-01,2027-05-01,100
+    P2,Summer,ad,DE,print,2027-05-01,2027-05-01,900
+    P3,Summer,ad,AT,web,2027-05-01,2027-05-01,500
+    P4,Summer,ad,FR,tv,2027-05-01,2027-05-01,400
+    """
+  expect report_on(licenses, placements).contains("""
+    L1       beach    add media web; 300 more copies  P3
+    L2       beach    add media tv                    P4
+    """)
+}
+
+test "no copy moves on the strength of a country that's only been requested" {
+  licenses = """
+    L1,beach,DE,print,2027-01-01,2027-06-30,1000
+    L2,beach,FR,print,2027-01-01,2027-12-31,unlimited
+    """
+  placements = """
+    P1,Summer,ad,DE,print,2027-05-01,2027-05-01,1000
+    P2,Summer,ad,DE,web,2027-05-01,2027-05-01,500
+    P3,Summer,ad,DE,print,2027-12-01,2027-12-01,10
+    """
+  expect report_on(licenses, placements).contains("""
+    L1       beach    add media web; 500 more copies  P2
+    L2       beach    add countries DE                P3
+    """)
 }

@@ -56,7 +56,7 @@ fn allocate(catalog: Catalog, uses: [List<Use>]) -> List<List<List<Grant>>> {
   }
 
   // Without this, a license would look needed just because the search happened to try it first.
-  for license in reverse 0..catalog.licenses.size { sharing.retire_if_spare(license) }
+  for license in reverse 0..catalog.licenses.size { _ = sharing.retire_if_spare(license) }
 
   requests.map(of_placement => of_placement.map(request => request.grants(edit sharing)))
 }

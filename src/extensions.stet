@@ -64,12 +64,12 @@ fn first_drafts(ledger: Ledger, entry: Entry) -> List<Extension> {
 }
 
 // Whether the extension takes nothing away from the license that it replaces.
-spec fn Extension.keeps_rights(self, licenses: [License]) -> Bool {
+pub spec fn Extension.keeps_rights(self, licenses: [License]) -> Bool {
   if @replaces is some(at) { at < licenses.size and @wanted.includes(licenses[at]) }
 }
 
 // Whether the extension would permit all of the use by itself, and names its placement.
-spec fn Extension.answers(self, placement: Text, use: Use) -> Bool {
+pub spec fn Extension.answers(self, placement: Text, use: Use) -> Bool {
   @placements.has(placement)
     and @wanted.picture == use.picture.id
     and @wanted.countries.has(use.run.country)
@@ -129,6 +129,8 @@ fn in_use(by_picture: Map<Text, List<Extension>>) -> List<Extension> {
   by_picture.values().flat_map(drafts => drafts.filter(draft => not draft.placements.is_empty()))
 }
 
+// These ask for enough copies even if no covered copy is moved. A picture's extensions are in the
+// order of its licenses.
 pub fn extensions_for(ledger: Ledger) -> List<Extension> {
   claim every extension in result { extension.keeps_rights(ledger.catalog.licenses) }
   claim every outcome in ledger.outcomes {

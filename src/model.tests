@@ -1,8 +1,8 @@
 // Compares the program's decisions with the slow model, on small random agencies.
 import ./agencies { Need, for_agencies }
 import ./catalog { Catalog }
-import ./extensions { extensions_for }
 import ./ledger { Ledger }
+import ./requests { requests_for }
 import ./terms { License }
 
 fn missing_copies(ledger: Ledger) -> List<Int> {
@@ -74,12 +74,13 @@ test "giving up the licenses that were never needed loses nothing" (seed: u64) {
 
 test "the extensions clear everything, even without the other spare licenses" (seed: u64) {
   for_agencies(seed, (agency, ledger) => {
-    var licenses = copy ledger.catalog.licenses, spare = ledger.unneeded_licenses()
-    for extension in extensions_for(ledger) {
+    requests = requests_for(ledger)
+    spare = ledger.unneeded_licenses().filter(at => not requests.to_keep.has(at))
+    var licenses = copy ledger.catalog.licenses
+    for extension in requests.extensions {
       if extension.replaces is some(at) {
         expect extension.wanted != licenses[at]
         licenses[at] = extension.wanted
-        spare.retain(other => other != at)
       } else {
         licenses.push(extension.wanted)
       }

@@ -2,8 +2,9 @@
 import time { Date }
 import unicode
 import ./division { Use }
-import ./extensions { Extension, extensions_for }
+import ./extensions { Extension }
 import ./ledger { Entry, Ledger }
+import ./requests { requests_for }
 import ./terms { License, Period }
 
 // A column of numbers is aligned right.
@@ -143,7 +144,7 @@ fn assignments(ledger: Ledger) -> Text {
   section("ASSIGNMENTS", use_headings + ["license"], rows)
 }
 
-fn never_needed(ledger: Ledger, extensions: [Extension]) -> Text {
+fn never_needed(ledger: Ledger, to_keep: Set<Size>) -> Text {
   var placed_pictures = Set<Text>(), usable_licenses = Set<Size>()
   for outcome in ledger.outcomes {
     for entry in outcome.entries {
@@ -152,7 +153,6 @@ fn never_needed(ledger: Ledger, extensions: [Extension]) -> Text {
     }
   }
 
-  to_extend = Set.of(extensions.filter_map(extension => extension.replaces))
   var rows = List<List<Text>>()
   for at in ledger.unneeded_licenses() {
     license = ledger.catalog.licenses[at]
@@ -164,7 +164,7 @@ fn never_needed(ledger: Ledger, extensions: [Extension]) -> Text {
       "its picture is in no placement"
     }
 
-    advice = if to_extend.has(at) { ", but keep it for the extension above" } else { "" }
+    advice = if to_keep.has(at) { ", but keep it for the extension above" } else { "" }
     rows.push([license.id, license.picture, "{why}{advice}"])
   }
 
@@ -207,13 +207,13 @@ fn print_runs(ledger: Ledger) -> Text {
 }
 
 pub fn report(ledger: Ledger) -> Text {
-  extensions = extensions_for(ledger)
+  asked = requests_for(ledger)
   [
     summary(ledger),
     placements(ledger),
     uncovered(ledger),
-    requests(ledger, extensions),
-    never_needed(ledger, extensions),
+    requests(ledger, asked.extensions),
+    never_needed(ledger, asked.to_keep),
     print_runs(ledger),
     assignments(ledger),
   ].join("")

@@ -71,6 +71,13 @@ pub fn Sharing.reserve(edit self, pool: PoolId, wanted: Copies) -> Copies {
   wanted - missing
 }
 
+// Reserves copies for the pool on just the license that they were granted from.
+pub fn Sharing.restore(edit self, pool: PoolId, grant: Grant) {
+  link = @pools[pool].links.first_where(each => @links[each].license == grant.license)
+    else panic("a grant is from one of its pool's licenses")
+  @change(link, grant.copies)
+}
+
 // Takes reserved copies out of the pool, and returns the licenses that they were reserved on.
 pub fn Sharing.withdraw(edit self, pool: PoolId, copies: Copies) -> List<Grant> {
   var grants = List<Grant>(), left = copies
@@ -87,16 +94,18 @@ pub fn Sharing.withdraw(edit self, pool: PoolId, copies: Copies) -> List<Grant> 
 }
 
 // Stops using the license if the others can take over all that it does, and otherwise leaves it
-// with the copies that it had. No pool loses a reserved copy or its last license.
-pub fn Sharing.retire_if_spare(edit self, license: Size) {
+// with the copies that it had. No pool loses a reserved copy or its last license. Returns whether
+// it was spare.
+pub fn Sharing.retire_if_spare(edit self, license: Size) -> Bool {
   links = copy @stocks[license].links
-  if links.any(link => @pools[@links[link].pool].links.size == 1) { return }
+  if links.any(link => @pools[@links[link].pool].links.size == 1) { return false }
 
   held = links.map(link => @links[link])
   for link in links { @change(link, -@links[link].copies) }
   limit = replace(edit @stocks[license].room, 0)
   var displaced = copy held
-  if @rehouse(edit displaced) {
+  is_spare = @rehouse(edit displaced)
+  if is_spare {
     for link in links {
       @pools[@links[link].pool].links.retain(other => other != link)
     }
@@ -110,6 +119,8 @@ pub fn Sharing.retire_if_spare(edit self, license: Size) {
       @change(link, held[at].copies)
     }
   }
+
+  is_spare
 }
 
 // Reserves the displaced copies again, and counts them off, until it meets some that don't fit.
