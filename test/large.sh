@@ -51,3 +51,10 @@ awk -v header=$placement_header 'BEGIN {
   for (i = 2000; i >= 0; i--) print "P" i ",C,n0,c" i ",print,2027-01-01,2027-01-01,10"
 }' > placements
 expect_summary 0 'Cleared: 2,001 of 2,001 placements'
+
+# There's room for 4 of an ad's 10 copies, but only if all 2,001 licenses pass some on to a spare one.
+echo 'spare,deep,c0,print,any,any,4' >> licenses
+echo 'W,C,n0,c2001,web,2027-01-01,2027-01-01,10' >> placements
+expect_summary 1 'Cleared: 2,001 of 2,002 placements'
+grep -q '^L2000  *deep  *add media web; 6 more copies  *W$' out
+grep -q '^spare .*, but keep it for the extension above$' out
