@@ -392,7 +392,7 @@ fn load_in(agency: Agency, text: Str) -> Load {
       wider = widened(held, use)
       days = (wider.last - wider.first) - (held.last - held.first)
       changes = Int(wider.countries != held.countries) + Int(wider.media != held.media)
-      grows = held.limit is some(limit) and used[at] + uncovered[at] + copies > limit
+      grows = copies > 0 and held.limit is some(limit) and used[at] + uncovered[at] + copies > limit
       choices.push((changes + Int(days > 0), days, grows, at))
     }
 
@@ -460,11 +460,19 @@ fn more_copies(agency: Agency, text: Str) -> List<Int> {
   more
 }
 
-test "a request asks for what's lacking once room is made, for earlier licenses first" (seed: u64) {
+fn expect_requests_as_modeled(seed: u64) {
   for_agencies(seed, (agency, ledger) => {
     text = report(ledger)
     expect more_copies(agency, text) == load_in(agency, text).lacking()
   })
+}
+
+test "a request asks for what's lacking once room is made, for earlier licenses first" (seed: u64) {
+  expect_requests_as_modeled(seed)
+}
+
+test "the model agrees where a use of no copies joins a request that already asks for more" {
+  expect_requests_as_modeled(9342023383914280871)
 }
 
 test "the copies asked for are enough, and no request could do with one fewer" (seed: u64) {
