@@ -1,10 +1,9 @@
 # Notes
 
 ## Open questions
-1. **May an earlier request take the copies that a later request has left on its own license?** No.
-   The later one's uncovered copies count against its license first, and only what's left after that
-   is room. So making room never raises a request. The other reading would ask for as many copies in
-   all, but more of them from the later license.
+1. **Is `any except World` a mistake, if World has every country in the groups file?** Yes, that
+   license is left with no country. No placement could name another, and its countries, written out,
+   would be a blank cell. The other reading would accept it, as a license that permits no use.
 
 ## Rules that must always hold
 1. No license covers more copies than it allows.
@@ -19,6 +18,10 @@
 7. We could give up all the licenses that are called never needed, together, and lose no coverage.
 8. No request could ask for one copy fewer by moving covered copies among the licenses that we hold,
    on their present terms, without another request asking for more.
+9. No use is assigned to a license that leaves out or excepts any one of its countries or media,
+   however deep in a group.
+10. On a license, groups and exceptions are only shorthand. Writing out the single names that it
+    permits changes nothing in the report.
 
 ## Other rules
 - A placement's copies are spread evenly over its days, rounding toward the start.
@@ -39,12 +42,19 @@
   A license that only covers part of a placement that isn't cleared still counts as needed. An
   unlimited license may be called never needed because a print run can do its work.
 - An uncovered use extends the license for its picture that needs the fewest of countries, media and
-  dates changed, then the fewest days added, then no more copies before any are moved. Only a picture
-  with no license gets a new one.
+  dates changed, then the fewest days added, then the fewest single countries and media added (`any`
+  counts as one), then no more copies before any are moved. Only a picture with no license gets a new
+  one.
+- A request names only what its license lacks, as extended so far, even by an earlier member of the
+  same group. If it has none of a group, the group is named. If it has some, the group's members are
+  gone through in the file's order, by the same rule. A new license is described likewise. Adding an
+  excepted name lifts the exception for it, and adding `any` lifts them all.
 - A request asks only for the copies that are still lacking once room has been made on its license,
   and says nothing of copies if none are. To make room, covered copies may move to any other license
   that permits them on its present terms, even one that's never needed, and that one may pass copies
   on in turn. Uncovered copies stay with their request, and count against its license.
+- An earlier request can't take the copies that a later request has left on its own license. Only
+  what's left after the later one's uncovered copies is room, so making room never raises a request.
 - If the same room could lower either of two requests, the one whose license is earlier in the file
   gets all that it can use first.
 - PRINT RUNS and ASSIGNMENTS show the copies before any are moved.
@@ -54,9 +64,21 @@
 - A license that was never needed is marked "keep it" if it's to be extended, or if the requests count
   on its copies. Going from the last in the file to the first, each is left unmarked if no request
   would be higher without it and those already left unmarked.
-- Countries and media are names, matched whatever their case. There are no regions: EU doesn't
-  include DE. Ids of licenses, pictures, layouts and placements have to match exactly.
-- A placement's country or medium may be `any`, which only a license for `any` permits.
+- Countries, media, their groups and the groups' kinds are matched whatever their case. EU includes
+  DE only if the groups file says so. Ids of licenses, pictures, layouts and placements have to match
+  exactly.
+- A group stands for exactly its members, to any depth, and its rows add up. Countries and media each
+  have their own names. Once a kind has a group, every name of that kind has to be `any`, a group or
+  a member.
+- A license permits the single names in its first list that aren't in its list after `except`.
+  Excepting a name that the first list lacks is harmless. `except` is a word of its own when spaces,
+  semicolons or the cell's ends are on both sides of it.
+- A placement's country or medium may be `any`, which only a license for plain `any` permits.
+- A placement's row may name groups. Its copies count once, and only a license that alone permits all
+  their members permits it, or divides it.
+- A use that no license permits gets the reason "split the row" if, copies aside, each of its single
+  countries, in each of its single media, on each of its days, is permitted by some license for the
+  picture. `any` is a single name here. The use still gets a request.
 - Copies are plain digits, at least 1, and all the placements' together have to fit in 63 bits.
 - Columns may be in any order and case, and other columns and blank rows are ignored. Cells may be
   separated by commas, semicolons, tabs or bars. Spaces around a cell's text are dropped, but a
@@ -66,6 +88,10 @@
 - The first mistake in a file stops the run with no report. That includes a blank cell (but for one
   of a layout's two lists), a repeated license id, a layout that's unknown or contains itself, a name
   that's both a picture and a layout, and a placement whose rows differ in campaign or layout.
+- These are mistakes too: an unknown name or kind, a group that contains itself, `any` as a group, a
+  member or an exception, and a license that's left with no country or no medium. So is `except` in
+  the groups file, twice in a cell, without a list on each side, or with no groups of its kind. As in
+  the other files, no name of a country or a medium, or of a group, has a comma or a semicolon in it.
 - `none`, in any case, isn't a picture's id. A license for it is a mistake, and so is a layout's row
   that lists it with other pictures.
 - A section of the report that has no rows is left out.
