@@ -1,9 +1,10 @@
-// Reads the three files. A blank cell never grants a right: "any", "unlimited" and "none" have to
-// be written.
+// Reads the files. A blank cell never grants a right: "any", "unlimited" and "none" have to be
+// written.
 import time { Date, DayNumber }
 import unicode
 import ./catalog { Catalog }
 import ./division { Placement }
+import ./groups { Groups, GroupsByKind }
 import ./layouts { Layout, LayoutRow, Layouts, Picture }
 import ./sheet { InputError, Row, each_row }
 import ./terms { Copies, License, Period, Run, Scope, any_name }
@@ -24,13 +25,77 @@ fn country_name(typed: Str) -> Text {
   if is_word(typed, any_name) { any_name } else { unicode.upper(unicode.name_key(typed)) }
 }
 
-fn read_scope(row: Row, column: Str, spell: fn(Str) -> Text) -> Scope {
-  if row.cell(column).has(',') {
+// Returns the text before, between and after the places where "except" is a word of its own.
+fn split_at_except(cell: Str) -> List<Str> {
+  from cell
+
+  var parts = List<Str>(), part_start = 0, word_start = 0
+  for (at, char) in unicode.char_indices("{cell};") {
+    if char != ';' and not char.is_space() { continue }
+    if is_word(cell[word_start..at], "except") {
+      parts.push(cell[part_start..word_start])
+      part_start = at
+    }
+
+    word_start = at + char.utf8_size()
+  }
+
+  parts.push(cell[part_start..])
+  parts
+}
+
+// Returns a cell that lists at least one name.
+fn read_list_cell(row: Row, column: Str) -> Text {
+  cell = row.cell(column)
+  if cell.has(',') {
     fail row.error("put semicolons between {column}, not commas")
   }
 
+  if row.list(column).is_empty() { fail row.error("the {column} cell is blank") }
+  cell
+}
+
+// Adds a row of the groups file to the other rows of its kind.
+fn read_group(row: Row, spell: fn(Str) -> Text, edit members: Map<Text, List<Text>>) {
+  (group, listed) = (row.cell("group"), read_list_cell(row, "members"))
+  if group.has(';') or group.has(',') { fail row.error("give each group a row of its own") }
+  if split_at_except(group).size > 1 or split_at_except(listed).size > 1 {
+    fail row.error("only a license can say \"except\"")
+  }
+
+  names = row.list("members").map(name => spell(name))
+  if spell(group) == any_name or names.has(any_name) {
+    fail row.error("\"any\" can't be a group or a member")
+  }
+
+  members.get_or_insert(spell(group), []).append(names)
+}
+
+pub fn read_groups(text: Str) -> GroupsByKind {
+  var countries = Map<Text, List<Text>>(), media = Map<Text, List<Text>>()
+  each_row(text, ["group", "kind", "members"], row => {
+    kind = row.cell("kind")
+    if is_word(kind, "country") {
+      read_group(row, country_name, edit countries)
+    } else if is_word(kind, "medium") {
+      read_group(row, medium_name, edit media)
+    } else {
+      fail row.error("\"{kind}\" isn't a kind of group; write \"country\" or \"medium\"")
+    }
+  })
+
+  (GroupsByKind {
+    countries: Frozen.of(Groups(countries)),
+    media: Frozen.of(Groups(media)),
+  }) catch cycle {
+    message = "a group contains itself: {cycle.names.join(" > ")} > {cycle.names[0]}"
+    fail InputError { line: none, message }
+  }
+}
+
+fn read_scope(row: Row, column: Str, spell: fn(Str) -> Text) -> Scope {
+  _ = read_list_cell(row, column)
   names = row.list(column).map(name => spell(name))
-  if names.is_empty() { fail row.error("the {column} cell is blank") }
   if not names.has(any_name) { return :only(names) }
   if names.size > 1 {
     fail row.error("\"any\" can't be listed with other {column}")

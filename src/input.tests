@@ -4,6 +4,8 @@ fn licenses(rows: Str) -> List<License> {
 
 fn layouts(rows: Str) -> Layouts { read_layouts("layout,pictures,layouts\n{rows}") }
 
+fn groups(rows: Str) -> GroupsByKind { read_groups("group,kind,members\n{rows}") }
+
 fn placements(rows: Str) -> List<Placement> {
   header = "placement,campaign,layout,country,medium,from,to,copies"
   read_placements("{header}\n{rows}", layouts("poster,beach,\nposter,,inset\ninset,city,"))
@@ -128,5 +130,39 @@ test "a placement that's unclear is refused" {
     ("{good}\n{good.replace(",1", ",9223372036854775807")}", "the copies add up to more"),
   ] {
     expect complaint(() => placements(rows)).starts_with(start)
+  }
+}
+
+test "a group's rows add up, whatever their case, and each kind has its own names" {
+  read = groups("""
+    Europe,country,dach; FR
+    europe,MEDIUM,Web
+    DACH,Country,DE;AT
+    EUROPE,country,uk
+    """)
+  expect read.countries.members["EUROPE"] == ["DACH", "FR", "UK"]
+  expect read.media.members["europe"] == ["web"]
+  expect read.countries.knows("AT") and not read.media.knows("at")
+}
+
+test "a groups file that's unclear is refused" {
+  for (rows, message) in [
+    (",country,DE", "the group cell is blank"),
+    ("G,,DE", "the kind cell is blank"),
+    ("G,country,", "the members cell is blank"),
+    ("G,country, ; ", "the members cell is blank"),
+    ("G,media,web", `"media" isn't a kind of group; write "country" or "medium"`),
+    (`G,country,"DE, AT"`, "put semicolons between members, not commas"),
+    ("G;H,country,DE", "give each group a row of its own"),
+    ("Any,country,DE", `"any" can't be a group or a member`),
+    ("G,medium,web;ANY", `"any" can't be a group or a member`),
+    ("G,country,EU Except DE", `only a license can say "except"`),
+    ("G,country,DE;except;AT", `only a license can say "except"`),
+    ("all except tv,medium,web", `only a license can say "except"`),
+    ("print,medium,Print;web", "a group contains itself: print > print"),
+    ("A,country,DE;B\nB,country,C\nC,country,a", "a group contains itself: A > B > C > A"),
+    ("Exceptional,country,no-except\nno-except,medium,exceptional", "accepted"),
+  ] {
+    expect complaint(() => groups(rows)) == message
   }
 }

@@ -1,6 +1,7 @@
 // Short ways to write the values that tests need.
 import time { DayNumber }
 import ./division { Placement }
+import ./groups { Groups }
 import ./layouts { Picture }
 import ./terms { Copies, License, Period, Run }
 
@@ -32,4 +33,14 @@ pub fn placement(pictures: Str, runs: List<Run>) -> Placement {
     pictures: pictures.words().map(id => picture(id)),
     runs,
   }
+}
+
+// Takes rows such as "DACH: DE AT CH; Europe: DACH FR".
+pub fn groups(rows: Str) -> Frozen<Groups> {
+  members = Map.of(rows.split_text("; "), row => {
+    (group, some(names)) = row.cut(':') else panic("a row has a colon")
+    (Text(group), names.words().map(name => Text(name)))
+  })
+
+  Frozen.of(Groups(members) catch _ { panic("a sample has no cycle") })
 }

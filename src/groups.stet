@@ -1,0 +1,54 @@
+// Groups of countries or of media, and the single names that each one stands for.
+import bitset { BitSet }
+import graph
+
+// The groups of one kind. A name that's a member, but isn't a group, is a "single".
+pub type Groups {
+  pub readonly members: Map<Text, List<Text>> = Map(),
+  singles: List<Text> = [],
+  singles_by_name: Map<Text, BitSet> = Map(),  // Positions in `singles`, for groups and singles.
+}
+
+// A kind that has no groups has no list of names either, so any name will do.
+pub data GroupsByKind {
+  countries: Frozen<Groups> = Frozen.of(Groups {}),
+  media: Frozen<Groups> = Frozen.of(Groups {}),
+}
+
+// Each contains the next, and the last contains the first.
+pub data GroupCycle { names: List<Text> }
+
+// Returns the groups, each after those that it contains.
+fn innermost_first(members: Map<Text, List<Text>>) -> List<Text> {
+  var nesting = List<(Text, Text)>()
+  for outer, names in members {
+    for inner in names {
+      if members.has(inner) { nesting.push((outer, inner)) }
+    }
+  }
+
+  match graph.dependency_order(members.keys(), nesting) {
+    :sorted(groups) => groups
+    :cycle(names) => fail GroupCycle { names }
+  }
+}
+
+// Takes each group's direct members.
+pub fn Groups.new(members: Map<Text, List<Text>>) -> Groups {
+  singles = Set.of(members.values().join([]).filter(name => not members.has(name))).keys()
+  var singles_by_name = Map<Text, BitSet>()
+  for at, single in singles { singles_by_name[single] = BitSet.of([at]) }
+
+  for group in innermost_first(members) {
+    var its_singles = BitSet()
+    for member in members[group] { its_singles.add_all(singles_by_name[member]) }
+    singles_by_name[group] = its_singles
+  }
+
+  Groups { members, singles, singles_by_name }
+}
+
+pub fn Groups.is_empty(self) -> Bool { @members.is_empty() }
+
+// Whether the name is a group or a member.
+pub fn Groups.knows(self, name: Text) -> Bool { @singles_by_name.has(name) }
