@@ -1,7 +1,12 @@
 // The licenses that were bought. Elsewhere, a license is known by its position in this list.
+import ./groups { GroupsByKind }
 import ./terms { License }
 
-pub type Catalog { pub readonly licenses: List<License>, by_picture: Map<Text, List<Size>> }
+pub type Catalog {
+  pub readonly licenses: List<License>,
+  pub readonly groups: GroupsByKind,
+  by_picture: Map<Text, List<Size>>,
+}
   claim is_index_of(@by_picture, @licenses)
 
 // Whether the positions are those of all the picture's licenses, and of no others.
@@ -16,7 +21,10 @@ spec fn is_index_of(by_picture: Map<Text, List<Size>>, licenses: [License]) -> B
     and every picture, positions in by_picture { are_licenses_for(positions, picture, licenses) }
 }
 
-pub fn Catalog.new(take licenses: List<License>) -> Catalog {
+pub fn Catalog.new(
+  take licenses: List<License>,
+  groups: GroupsByKind = GroupsByKind {},
+) -> Catalog {
   claim result.licenses == old licenses
 
   var by_picture = Map<Text, List<Size>>()
@@ -26,7 +34,7 @@ pub fn Catalog.new(take licenses: List<License>) -> Catalog {
     by_picture.get_or_insert(license.picture, []).push(at)
   }
 
-  Catalog { licenses, by_picture }
+  Catalog { licenses, groups, by_picture }
 }
 
 // Returns the picture's licenses, in the order of the list.

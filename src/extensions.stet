@@ -1,7 +1,7 @@
 // Works out what to ask the licensors for, so that every placement can be cleared.
 import ./division { Use }
 import ./ledger { Entry, Ledger }
-import ./terms { Copies, License, Run }
+import ./terms { Copies, License, Run, Scope }
 
 pub data Extension {
   replaces: Size?,  // The position of the license to extend, or none to buy a new one.
@@ -54,8 +54,8 @@ fn first_drafts(ledger: Ledger, entry: Entry) -> List<Extension> {
   wanted = License {
     id: "new",
     picture,
-    countries: :only([]),
-    media: :only([]),
+    countries: Scope.empty(ledger.catalog.groups.countries),
+    media: Scope.empty(ledger.catalog.groups.media),
     period: entry.use.run.period,
     limit: 0,
   }

@@ -52,3 +52,48 @@ pub fn Groups.is_empty(self) -> Bool { @members.is_empty() }
 
 // Whether the name is a group or a member.
 pub fn Groups.knows(self, name: Text) -> Bool { @singles_by_name.has(name) }
+
+fn Groups.singles_in(self, names: [Text]) -> BitSet {
+  var singles = BitSet()
+  for name in names { singles.add_all(@singles_by_name[name]) }
+
+  singles
+}
+
+// Some of a kind's singles. It keeps no trace of how they were written in the license, so a group
+// there is only shorthand.
+pub type Selection {
+  pub readonly groups: Frozen<Groups>,
+  singles: BitSet,
+  pub readonly added: List<Text> = [],  // The names to ask for, to get all that `add` has added.
+}
+
+pub fn Selection.new(groups: Frozen<Groups>, listed: [Text]) -> Selection {
+  Selection { groups, singles: groups.singles_in(listed) }
+}
+
+// Whether it has every single that the name stands for.
+pub fn Selection.has(self, name: Text) -> Bool {
+  @groups.singles_by_name.get(name) is some(wanted) and @singles.has_all(wanted)
+}
+
+// Names what's lacking: a whole group if none of it is held, and otherwise its members in turn.
+fn Selection.names_lacking(self, name: Text) -> List<Text> {
+  var lacking = List<Text>(), held = copy @singles, waiting: List<Text> = [name]
+  while waiting.pop() is some(next) {
+    singles = @groups.singles_by_name[next]
+    if not held.has_any(singles) {
+      held.add_all(singles)
+      lacking.push(next)
+    } else if not held.has_all(singles) {
+      waiting.append(@groups.members[next].reversed())
+    }
+  }
+
+  lacking
+}
+
+pub fn Selection.add(edit self, name: Text) {
+  @added.append(@names_lacking(name))
+  @singles.add_all(@groups.singles_by_name[name])
+}

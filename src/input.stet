@@ -4,7 +4,7 @@ import time { Date, DayNumber }
 import unicode
 import ./catalog { Catalog }
 import ./division { Placement }
-import ./groups { Groups, GroupsByKind }
+import ./groups { Groups, GroupsByKind, Selection }
 import ./layouts { Layout, LayoutRow, Layouts, Picture }
 import ./sheet { InputError, Row, each_row }
 import ./terms { Copies, License, Period, Run, Scope, any_name }
@@ -93,10 +93,21 @@ pub fn read_groups(text: Str) -> GroupsByKind {
   }
 }
 
-fn read_scope(row: Row, column: Str, spell: fn(Str) -> Text) -> Scope {
+// Once a kind has groups, a name that's unknown is refused, or a misspelled exception could clear
+// an ad.
+fn known_name(row: Row, typed: Str, spell: fn(Str) -> Text, groups: Groups) -> Text {
+  name = spell(typed)
+  if groups.is_empty() or name == any_name or groups.knows(name) { return name }
+  fail row.error("\"{typed}\" isn't a group or a member of its kind in the groups file")
+}
+
+fn read_scope(row: Row, column: Str, spell: fn(Str) -> Text, groups: Frozen<Groups>) -> Scope {
   _ = read_list_cell(row, column)
-  names = row.list(column).map(name => spell(name))
-  if not names.has(any_name) { return :only(names) }
+  names = row.list(column).map(name => known_name(row, name, spell, groups))
+  if not names.has(any_name) {
+    return if groups.is_empty() { :only(names) } else { :among(Selection(groups, names)) }
+  }
+
   if names.size > 1 {
     fail row.error("\"any\" can't be listed with other {column}")
   }
@@ -137,7 +148,7 @@ fn read_copies(row: Row) -> Copies {
   )
 }
 
-pub fn read_licenses(text: Str) -> Catalog {
+pub fn read_licenses(text: Str, groups: GroupsByKind = GroupsByKind {}) -> Catalog {
   var licenses = List<License>(), ids = Set<Text>()
   each_row(text, ["license", "picture", "countries", "media", "from", "to", "copies"], row => {
     id = row.cell("license")
@@ -150,14 +161,14 @@ pub fn read_licenses(text: Str) -> Catalog {
     licenses.push(License {
       id,
       picture,
-      countries: read_scope(row, "countries", country_name),
-      media: read_scope(row, "media", medium_name),
+      countries: read_scope(row, "countries", country_name, groups.countries),
+      media: read_scope(row, "media", medium_name, groups.media),
       period: read_period(row, earliest_day, latest_day),
       limit: if is_word(row.cell("copies"), "unlimited") { none } else { read_copies(row) },
     })
   })
 
-  Catalog(licenses)
+  Catalog(licenses, groups)
 }
 
 pub fn read_layouts(text: Str) -> Layouts {
@@ -190,17 +201,21 @@ pub fn read_layouts(text: Str) -> Layouts {
   }
 }
 
-fn read_run(row: Row) -> Run {
+fn read_run(row: Row, groups: GroupsByKind) -> Run {
   Run {
-    country: country_name(read_single(row, "country")),
-    medium: medium_name(read_single(row, "medium")),
+    country: known_name(row, read_single(row, "country"), country_name, groups.countries),
+    medium: known_name(row, read_single(row, "medium"), medium_name, groups.media),
     period: read_period(row),
     copies: read_copies(row),
   }
 }
 
 // Rows with the same id are one placement, which has the position of its first row.
-pub fn read_placements(text: Str, layouts: Layouts) -> List<Placement> {
+pub fn read_placements(
+  text: Str,
+  layouts: Layouts,
+  groups: GroupsByKind = GroupsByKind {},
+) -> List<Placement> {
   claim if succeeds {
     every placement in result { layouts.has_exactly(placement.layout, placement.pictures) }
   }
@@ -220,7 +235,7 @@ pub fn read_placements(text: Str, layouts: Layouts) -> List<Placement> {
     })
 
     // Every total that's worked out later is part of this one, so none of them can overflow.
-    run = read_run(row)
+    run = read_run(row, groups)
     total_copies = total_copies.checked_add(run.copies)
       else fail row.error("the copies add up to more than {Int.max_value()}")
 

@@ -1,14 +1,21 @@
-fn licenses(rows: Str) -> List<License> {
-  read_licenses("license,picture,countries,media,from,to,copies\n{rows}").licenses
+fn licenses(rows: Str, group_rows: Str = "") -> List<License> {
+  read_licenses(
+    "license,picture,countries,media,from,to,copies\n{rows}",
+    groups(group_rows),
+  ).licenses
 }
 
 fn layouts(rows: Str) -> Layouts { read_layouts("layout,pictures,layouts\n{rows}") }
 
 fn groups(rows: Str) -> GroupsByKind { read_groups("group,kind,members\n{rows}") }
 
-fn placements(rows: Str) -> List<Placement> {
+fn placements(rows: Str, group_rows: Str = "") -> List<Placement> {
   header = "placement,campaign,layout,country,medium,from,to,copies"
-  read_placements("{header}\n{rows}", layouts("poster,beach,\nposter,,inset\ninset,city,"))
+  read_placements(
+    "{header}\n{rows}",
+    layouts("poster,beach,\nposter,,inset\ninset,city,"),
+    groups(group_rows),
+  )
 }
 
 fn complaint<T>(attempt: fn() -> T fails InputError) -> Text {
@@ -165,4 +172,17 @@ test "a groups file that's unclear is refused" {
   ] {
     expect complaint(() => groups(rows)) == message
   }
+}
+
+test "once a kind has a group, its names have to be known, and the other kind's needn't" {
+  unknown = "isn't a group or a member of its kind in the groups file"
+  (regions, channels) = ("DACH,country,DE;AT;CH", "print,medium,magazine")
+  expect complaint(() => licenses("L,p,dach;Fr,tv,any,any,1", regions)) == "\"Fr\" {unknown}"
+  expect complaint(() => licenses("L,p,dach;at,tv,any,any,1", regions)) == "accepted"
+  expect complaint(() => licenses("L,p,dach;at,tv,any,any,1", channels)) == "\"tv\" {unknown}"
+
+  ad = "P,C,poster,print,DE,2027-01-01,2027-01-01,1"
+  expect complaint(() => placements(ad, regions)) == "\"print\" {unknown}"
+  expect complaint(() => placements(ad, channels)) == "\"DE\" {unknown}"
+  expect complaint(() => placements(ad.replace("print", "Any"), regions)) == "accepted"
 }

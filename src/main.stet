@@ -1,11 +1,12 @@
-// clearance LICENSES PLACEMENTS LAYOUTS
+// clearance [--groups FILE] LICENSES PLACEMENTS LAYOUTS
 //
-// Reads the three files and prints the report. No other module touches the outside world.
+// Reads the files and prints the report. No other module touches the outside world.
 import cli
 import io
 import system
 import ./clearance { clear }
-import ./input { read_layouts, read_licenses, read_placements }
+import ./groups { GroupsByKind }
+import ./input { read_groups, read_layouts, read_licenses, read_placements }
 import ./ledger { Ledger }
 import ./report { report }
 import ./sheet { InputError }
@@ -15,10 +16,14 @@ data Options {
   licenses: cli.File,    // CSV: license, picture, countries, media, from, to, copies
   placements: cli.File,  // CSV: placement, campaign, layout, country, medium, from, to, copies
   layouts: cli.File,     // CSV: layout, pictures, layouts
+  groups: cli.File?,     // CSV: group, kind, members
 }
 
 Options is cli.Cli {
-  licenses as "LICENSES", placements as "PLACEMENTS", layouts as "LAYOUTS"
+  licenses as "LICENSES",
+  placements as "PLACEMENTS",
+  layouts as "LAYOUTS",
+  groups as "--groups FILE"
 }
 
 type BadFile { message: Text }
@@ -32,9 +37,10 @@ fn load<T: Owned>(file: cli.File, parse: fn(Str) -> T fails InputError) -> T {
 }
 
 fn clear_files(options: Options) -> Ledger {
-  catalog = load(options.licenses, read_licenses)
+  groups = if options.groups is some(file) { load(file, read_groups) } else { GroupsByKind {} }
+  catalog = load(options.licenses, text => read_licenses(text, groups))
   layouts = load(options.layouts, read_layouts)
-  placements = load(options.placements, text => read_placements(text, layouts))
+  placements = load(options.placements, text => read_placements(text, layouts, groups))
   clear(catalog, placements)
 }
 

@@ -1,5 +1,6 @@
 // What a license permits, and what an ad asks of it.
 import time { DayNumber }
+import ./groups { Groups, Selection }
 
 pub type Copies = Int where it >= 0
 
@@ -15,7 +16,14 @@ pub fn Period.including(self, other: Period) -> Period {
 }
 
 // The countries or the media of a license.
-pub type Scope = unrestricted | only(List<Text>)
+pub type Scope =
+  | unrestricted
+  | only(List<Text>)  // for a kind that has no groups
+  | among(Selection)  // for a kind that has some
+
+pub fn Scope.empty(groups: Frozen<Groups>) -> Scope {
+  if groups.is_empty() { :only([]) } else { :among(Selection(groups, [])) }
+}
 
 // The word for every country or every medium. An ad may run there, as one on the web does. It's
 // never in a license's list, so only an unrestricted license permits that.
@@ -25,6 +33,7 @@ pub fn Scope.has(self, name: Text) -> Bool {
   match self {
     :unrestricted => true
     :only(names) => names.has(name)
+    :among(selection) => selection.has(name)
   }
 }
 
@@ -41,17 +50,21 @@ pub fn Scope.add(edit self, name: Text) {
     self = :unrestricted
   } else if edit self is :only(names) {
     names.push_unique(name)
+  } else if edit self is :among(selection) {
+    selection.add(name)
   }
 }
 
+// Returns names to ask for. They include all that have been added since the license was read.
 pub fn Scope.names(self) -> List<Text> {
   match self {
     :unrestricted => [any_name]
     :only(names) => names
+    :among(selection) => selection.added
   }
 }
 
-// Some copies of an ad, in one country and one medium.
+// Some copies of an ad, in one country and one medium. Either may be the name of a group.
 pub data Run { country: Text, medium: Text, period: Period, copies: Copies }
 
 pub data License {
@@ -67,7 +80,9 @@ pub data License {
 pub spec fn License.allows(self, picture: Text, country: Text, medium: Text, day: Int) -> Bool {
   @picture == picture
     and (if @countries is :only(countries) { countries.has(country) })
+    and (if @countries is :among(countries) { countries.has(country) })
     and (if @media is :only(media) { media.has(medium) })
+    and (if @media is :among(media) { media.has(medium) })
     and @period.has(day)
 }
 

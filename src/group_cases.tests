@@ -1,0 +1,156 @@
+// Worked cases with groups, which run the real main on a simulated machine.
+import server/scenarios { CommandResult, run_command, write_file }
+import ./main
+
+// The rows of each file. With no groups, the option is left out.
+data Files { groups: Text? = none, licenses: Text, placements: Text, layouts: Text }
+
+fn Files.expect_result(self, expected: CommandResult) {
+  scenarios.run(main.main, autostart: false, () => {
+    write_file("licenses.csv", "license,picture,countries,media,from,to,copies\n{@licenses}")
+    write_file("layouts.csv", "layout,pictures,layouts\n{@layouts}")
+    write_file(
+      "placements.csv",
+      "placement,campaign,layout,country,medium,from,to,copies\n{@placements}",
+    )
+
+    var option = ""
+    if @groups is some(rows) {
+      write_file("groups.csv", "group,kind,members\n{rows}")
+      option = "--groups groups.csv "
+    }
+
+    expect run_command("{option}licenses.csv placements.csv layouts.csv") == expected
+  })
+}
+
+fn Files.expect_report(self, exit_code: u8, report: Str) {
+  @expect_result(CommandResult { exit_code, stdout: "{report}\n" })
+}
+
+fn Files.expect_mistake(self, message: Str) {
+  @expect_result(CommandResult { exit_code: 2, stderr: "clearance: {message}\n" })
+}
+
+test "licenses and ads name groups, in any case and to any depth" with scenarios {
+  files = Files {
+    groups: """
+      Europe,country,DACH;FR
+      DACH,country,DE;AT;CH
+      europe,Country,UK
+      Print,medium,magazine;newspaper
+      digital,medium,web;social
+      """,
+    licenses: """
+      L1,beach,EUROPE,print;web,2027-01-01,2027-12-31,1000
+      L2,logo,any,any,any,any,unlimited
+      L3,family,de;at;ch,newspaper;magazine,any,any,unlimited
+      """,
+    placements: """
+      P1,Spring,page,at,Magazine,2027-03-01,2027-03-01,300
+      P1,Spring,page,UK,web,2027-03-01,2027-03-10,200
+      P2,Summer,spread,dach,PRINT,2027-06-01,2027-06-01,500
+      """,
+    layouts: """
+      page,beach;logo,
+      spread,family,page
+      """,
+  }
+
+  report = """
+    Cleared: 2 of 2 placements
+
+    PLACEMENTS
+    placement  campaign  layout  status
+    P1         Spring    page    cleared
+    P2         Summer    spread  cleared
+
+    PRINT RUNS
+    license  picture  allowed   used  left  campaigns
+    L1       beach      1,000  1,000     0  Spring 500; Summer 500
+
+    ASSIGNMENTS
+    placement  picture  found in  country  medium    dates                     copies  license
+    P1         beach    page      AT       magazine  2027-03-01                   300  L1
+    P1         beach    page      UK       web       2027-03-01 to 2027-03-10     200  L1
+    P1         logo     page      AT       magazine  2027-03-01                   300  L2
+    P1         logo     page      UK       web       2027-03-01 to 2027-03-10     200  L2
+    P2         family   spread    DACH     print     2027-06-01                   500  L3
+    P2         beach    page      DACH     print     2027-06-01                   500  L1
+    P2         logo     page      DACH     print     2027-06-01                   500  L2
+    """
+  files.expect_report(0, report)
+}
+
+test "a request names a group that's wholly lacking, and otherwise its members" with scenarios {
+  files = Files {
+    groups: """
+      DACH,country,DE;AT;CH
+      Europe,country,DACH;FR;UK
+      Alps,country,CH;IT;FR
+      print,medium,magazine;newspaper
+      """,
+    licenses: """
+      L1,beach,FR,print,any,any,unlimited
+      L2,family,AT,newspaper,any,any,unlimited
+      """,
+    placements: """
+      P1,Spring,a,Europe,print,2027-03-01,2027-03-01,100
+      P2,Spring,b,Alps,print,2027-03-01,2027-03-01,200
+      P3,Spring,c,DACH,print,2027-03-01,2027-03-01,300
+      P4,Spring,c,Alps,magazine,2027-04-01,2027-04-01,400
+      P5,Spring,b,Europe,newspaper,2027-04-01,2027-04-01,500
+      """,
+    layouts: """
+      a,beach,
+      b,family,
+      c,skyline,
+      """,
+  }
+
+  report = """
+    Cleared: 0 of 5 placements
+
+    PLACEMENTS
+    placement  campaign  layout  status
+    P1         Spring    a       NOT CLEARED
+    P2         Spring    b       NOT CLEARED
+    P3         Spring    c       NOT CLEARED
+    P4         Spring    c       NOT CLEARED
+    P5         Spring    b       NOT CLEARED
+
+    UNCOVERED USES
+    placement  picture  found in  country  medium     dates       copies  why
+    P1         beach    a         EUROPE   print      2027-03-01     100  outside each license's terms
+    P2         family   b         ALPS     print      2027-03-01     200  outside each license's terms
+    P3         skyline  c         DACH     print      2027-03-01     300  no license
+    P4         skyline  c         ALPS     magazine   2027-04-01     400  no license
+    P5         family   b         EUROPE   newspaper  2027-04-01     500  outside each license's terms
+
+    EXTENSIONS TO REQUEST
+    license  picture  ask for                                                    placements
+    L1       beach    add countries DACH, UK                                     P1
+    L2       family   add countries ALPS, DE, UK; add media magazine             P2, P5
+    (new)    skyline  DACH, IT, FR; print; 2027-03-01 to 2027-04-01; 700 copies  P3, P4
+
+    LICENSES NEVER NEEDED
+    license  picture  why
+    L1       beach    no use is within its terms, but keep it for the extension above
+    L2       family   no use is within its terms, but keep it for the extension above
+    """
+  files.expect_report(1, report)
+}
+
+test "a group that contains itself is a mistake in the groups file" with scenarios {
+  files = Files {
+    groups: """
+      Americas,country,US;Latin America
+      Latin America,country,MX;americas
+      """,
+    licenses: "L1,beach,any,any,any,any,unlimited",
+    placements: "P1,Spring,a,US,print,2027-03-01,2027-03-01,100",
+    layouts: "a,beach,",
+  }
+
+  files.expect_mistake(`groups.csv: a group contains itself: AMERICAS > LATIN AMERICA > AMERICAS`)
+}
