@@ -154,3 +154,148 @@ test "a group that contains itself is a mistake in the groups file" with scenari
 
   files.expect_mistake(`groups.csv: a group contains itself: AMERICAS > LATIN AMERICA > AMERICAS`)
 }
+
+test "what's excepted isn't permitted, and a request lifts the exception" with scenarios {
+  files = Files {
+    groups: """
+      North America,country,US;CA
+      DACH,country,DE;AT;CH
+      Europe,country,DACH;FR;UK
+      Asia,country,JP;KR
+      channels,medium,print;web;tv
+      """,
+    licenses: """
+      L1,beach,any except North America,any EXCEPT tv,any,any,unlimited
+      L2,family,Europe except CH;US,channels,any,any,unlimited
+      L3,logo,any except KR,any,any,any,unlimited
+      """,
+    placements: """
+      P1,Spring,a,JP,print,2027-03-01,2027-03-01,100
+      P2,Spring,a,Europe,web,2027-03-01,2027-03-01,200
+      P3,Spring,a,US,channels,2027-03-01,2027-03-01,300
+      P4,Spring,b,FR,tv,2027-03-01,2027-03-01,400
+      P5,Spring,b,DACH,print,2027-03-01,2027-03-01,500
+      P6,Spring,c,any,web,2027-03-01,2027-03-01,600
+      """,
+    layouts: """
+      a,beach,
+      b,family,
+      c,logo,
+      """,
+  }
+
+  report = """
+    Cleared: 3 of 6 placements
+
+    PLACEMENTS
+    placement  campaign  layout  status
+    P1         Spring    a       cleared
+    P2         Spring    a       cleared
+    P3         Spring    a       NOT CLEARED
+    P4         Spring    b       cleared
+    P5         Spring    b       NOT CLEARED
+    P6         Spring    c       NOT CLEARED
+
+    UNCOVERED USES
+    placement  picture  found in  country  medium    dates       copies  why
+    P3         beach    a         US       channels  2027-03-01     300  outside each license's terms
+    P5         family   b         DACH     print     2027-03-01     500  outside each license's terms
+    P6         logo     c         any      web       2027-03-01     600  outside each license's terms
+
+    EXTENSIONS TO REQUEST
+    license  picture  ask for                         placements
+    L1       beach    add countries US; add media tv  P3
+    L2       family   add countries CH                P5
+    L3       logo     add countries any               P6
+
+    LICENSES NEVER NEEDED
+    license  picture  why
+    L3       logo     no use is within its terms, but keep it for the extension above
+
+    ASSIGNMENTS
+    placement  picture  found in  country  medium  dates       copies  license
+    P1         beach    a         JP       print   2027-03-01     100  L1
+    P2         beach    a         EUROPE   web     2027-03-01     200  L1
+    P4         family   b         FR       tv      2027-03-01     400  L2
+    """
+  files.expect_report(1, report)
+}
+
+test "copies of a group count once, and room is made for them as for any others" with scenarios {
+  files = Files {
+    groups: """
+      DACH,country,DE;AT;CH
+      Europe,country,DACH;FR
+      print,medium,magazine;newspaper
+      digital,medium,web
+      """,
+    licenses: """
+      L1,beach,Europe,print,2027-01-01,2027-06-30,1000
+      L2,beach,DACH except CH,magazine,2027-01-01,2027-06-30,unlimited
+      """,
+    placements: """
+      P1,Spring,a,DE,magazine,2027-03-01,2027-03-01,700
+      P2,Spring,a,DACH,magazine,2027-03-01,2027-03-01,100
+      P3,Summer,a,Europe,print,2027-06-29,2027-07-08,1000
+      """,
+    layouts: "a,beach,",
+  }
+
+  report = """
+    Cleared: 2 of 3 placements
+
+    PLACEMENTS
+    placement  campaign  layout  status
+    P1         Spring    a       cleared
+    P2         Spring    a       cleared
+    P3         Summer    a       NOT CLEARED
+
+    UNCOVERED USES
+    placement  picture  found in  country  medium  dates                     copies  why
+    P3         beach    a         EUROPE   print   2027-07-01 to 2027-07-08     800  outside each license's terms
+
+    EXTENSIONS TO REQUEST
+    license  picture  ask for                             placements
+    L1       beach    end on 2027-07-08; 100 more copies  P3
+
+    LICENSES NEVER NEEDED
+    license  picture  why
+    L2       beach    other licenses cover its uses, but keep it for the extension above
+
+    PRINT RUNS
+    license  picture  allowed   used  left  campaigns
+    L1       beach      1,000  1,000     0  Spring 800; Summer 200
+
+    ASSIGNMENTS
+    placement  picture  found in  country  medium    dates                     copies  license
+    P1         beach    a         DE       magazine  2027-03-01                   700  L1
+    P2         beach    a         DACH     magazine  2027-03-01                   100  L1
+    P3         beach    a         EUROPE   print     2027-06-29 to 2027-06-30     200  L1
+    """
+  files.expect_report(1, report)
+}
+
+test "a misspelled exception is a mistake" with scenarios {
+  files = Files {
+    groups: "North America,country,US;CA",
+    licenses: "L1,beach,any except USA,any,any,any,unlimited",
+    placements: "P1,Spring,a,US,print,2027-03-01,2027-03-01,100",
+    layouts: "a,beach,",
+  }
+
+  files.expect_mistake(
+    `licenses.csv:2: "USA" isn't a group or a member of its kind in the groups file`
+  )
+}
+
+test "an exception is a mistake without the option" with scenarios {
+  files = Files {
+    licenses: "L1,beach,any except US,any,any,any,unlimited",
+    placements: "P1,Spring,a,US,print,2027-03-01,2027-03-01,100",
+    layouts: "a,beach,",
+  }
+
+  files.expect_mistake(
+    `licenses.csv:2: "except" needs a --groups file that has groups of countries`
+  )
+}

@@ -5,7 +5,7 @@ import graph
 // The groups of one kind. A name that's a member, but isn't a group, is a "single".
 pub type Groups {
   pub readonly members: Map<Text, List<Text>> = Map(),
-  singles: List<Text> = [],
+  pub readonly singles: List<Text> = [],
   singles_by_name: Map<Text, BitSet> = Map(),  // Positions in `singles`, for groups and singles.
 }
 
@@ -60,17 +60,21 @@ fn Groups.singles_in(self, names: [Text]) -> BitSet {
   singles
 }
 
-// Some of a kind's singles. It keeps no trace of how they were written in the license, so a group
-// there is only shorthand.
+// Some of a kind's singles. It keeps no trace of how they were written in the license, so groups
+// and exceptions there are only shorthand.
 pub type Selection {
   pub readonly groups: Frozen<Groups>,
   singles: BitSet,
   pub readonly added: List<Text> = [],  // The names to ask for, to get all that `add` has added.
 }
 
-pub fn Selection.new(groups: Frozen<Groups>, listed: [Text]) -> Selection {
-  Selection { groups, singles: groups.singles_in(listed) }
+pub fn Selection.new(groups: Frozen<Groups>, listed: [Text], excepted: [Text] = []) -> Selection {
+  var singles = groups.singles_in(listed)
+  singles.remove_all(groups.singles_in(excepted))
+  Selection { groups, singles }
 }
+
+pub fn Selection.is_empty(self) -> Bool { @singles.is_empty() }
 
 // Whether it has every single that the name stands for.
 pub fn Selection.has(self, name: Text) -> Bool {

@@ -6,7 +6,7 @@ import ./catalog { Catalog }
 import ./division { Placement }
 import ./groups { Groups, GroupsByKind, Selection }
 import ./layouts { Layout, LayoutRow, Layouts, Picture }
-import ./sheet { InputError, Row, each_row }
+import ./sheet { InputError, Row, each_row, names_in }
 import ./terms { Copies, License, Period, Run, Scope, any_name }
 
 // The ends of the calendar stand for a license with no start or no end.
@@ -63,7 +63,7 @@ fn read_group(row: Row, spell: fn(Str) -> Text, edit members: Map<Text, List<Tex
     fail row.error("only a license can say \"except\"")
   }
 
-  names = row.list("members").map(name => spell(name))
+  names = names_in(listed).map(name => spell(name))
   if spell(group) == any_name or names.has(any_name) {
     fail row.error("\"any\" can't be a group or a member")
   }
@@ -101,18 +101,41 @@ fn known_name(row: Row, typed: Str, spell: fn(Str) -> Text, groups: Groups) -> T
   fail row.error("\"{typed}\" isn't a group or a member of its kind in the groups file")
 }
 
+// Returns the names before and after a cell's "except", as they were typed.
+fn read_lists(row: Row, column: Str) -> (List<Text>, List<Text>) {
+  cell = read_list_cell(row, column)
+  match split_at_except(cell).map(list => names_in(list)) {
+    [listed] => (listed, [])
+    [[], _] | [_, []] => fail row.error("\"except\" needs a list of {column} on each side")
+    [listed, excepted] => (listed, excepted)
+    else => fail row.error("the {column} cell says \"except\" more than once")
+  }
+}
+
 fn read_scope(row: Row, column: Str, spell: fn(Str) -> Text, groups: Frozen<Groups>) -> Scope {
-  _ = read_list_cell(row, column)
-  names = row.list(column).map(name => known_name(row, name, spell, groups))
-  if not names.has(any_name) {
-    return if groups.is_empty() { :only(names) } else { :among(Selection(groups, names)) }
+  (before, after) = read_lists(row, column)
+  if groups.is_empty() and not after.is_empty() {
+    fail row.error("\"except\" needs a --groups file that has groups of {column}")
   }
 
-  if names.size > 1 {
+  listed = before.map(name => known_name(row, name, spell, groups))
+  excepted = after.map(name => known_name(row, name, spell, groups))
+  is_any = listed.has(any_name)
+  if is_any and listed.size > 1 {
     fail row.error("\"any\" can't be listed with other {column}")
   }
 
-  :unrestricted
+  if excepted.has(any_name) { fail row.error("\"any\" can't be an exception") }
+  if is_any and excepted.is_empty() { return :unrestricted }
+  if groups.is_empty() { return :only(listed) }
+
+  // With an exception, "any" is only all the names that the groups file has.
+  selection = Selection(groups, if is_any { groups.singles[..] } else { listed[..] }, excepted)
+  if selection.is_empty() {
+    fail row.error("the exceptions leave the license no {column}")
+  }
+
+  :among(selection)
 }
 
 fn read_single(row: Row, column: Str) -> Text {

@@ -186,3 +186,43 @@ test "once a kind has a group, its names have to be known, and the other kind's 
   expect complaint(() => placements(ad, channels)) == "\"DE\" {unknown}"
   expect complaint(() => placements(ad.replace("print", "Any"), regions)) == "accepted"
 }
+
+const world = "DACH,country,DE;AT;CH\nEurope,country,DACH;FR\nOverseas,country,US;Exception"
+
+// The names that a license with this cell permits.
+fn permitted_by(countries: Str) -> Text {
+  [held] = licenses("L,p,\"{countries}\",web,any,any,1", world) else panic("one row, one license")
+  names = "any EUROPE DACH DE AT CH FR US EXCEPTION".words()
+  names.filter(name => held.countries.has(name)).join(" ")
+}
+
+test "an exception takes away its names, and every group that has one of them" {
+  expect permitted_by("Europe except DACH") == "FR"
+  expect permitted_by("Europe;US except ch;fr") == "DE AT US"
+  expect permitted_by("DACH except US") == "DACH DE AT CH"
+  expect permitted_by("DE;US except Europe") == "US"
+  expect permitted_by("any except Overseas") == "EUROPE DACH DE AT CH FR"
+  expect permitted_by("Exception") == "EXCEPTION"
+}
+
+test "except is a word in any case, between any spaces or semicolons" {
+  (before, after) = (each(" ", ";", " ; ", "\t", "\u{a0}", "\n"), each(" ", ";", "\u{a0}"))
+  expect permitted_by("DACH{before}eXcept{after}CH") == "DE AT"
+}
+
+test "an exception that's unclear is refused" {
+  for (cells, message) in [
+    ("except DE,web", `"except" needs a list of countries on each side`),
+    ("DACH except ;,web", `"except" needs a list of countries on each side`),
+    ("DE,except", `"except" needs a list of media on each side`),
+    ("Europe except DACH except DE,web", `the countries cell says "except" more than once`),
+    ("Europe except except DE,web", `the countries cell says "except" more than once`),
+    ("Europe except DE;Any,web", `"any" can't be an exception`),
+    ("any;DE except US,web", `"any" can't be listed with other countries`),
+    ("DE,any except tv", `"except" needs a --groups file that has groups of media`),
+    ("DACH except Europe,web", "the exceptions leave the license no countries"),
+    ("any except Europe;Overseas,web", "the exceptions leave the license no countries"),
+  ] {
+    expect complaint(() => licenses("L,p,{cells},any,any,1", world)) == message
+  }
+}

@@ -23,10 +23,12 @@ pub fn Row.cell(self, column: Str) -> Text {
   text
 }
 
-// Returns the names in a cell, which has semicolons between them and may be blank.
-pub fn Row.list(self, column: Str) -> List<Text> {
-  @text(column).split(';').map(name => Text(unicode.trim(name))).filter(name => not name.is_empty())
+// Returns the names in a list, which has semicolons between them and may be blank.
+pub fn names_in(list: Str) -> List<Text> {
+  list.split(';').map(name => Text(unicode.trim(name))).filter(name => not name.is_empty())
 }
+
+pub fn Row.list(self, column: Str) -> List<Text> { names_in(@text(column)) }
 
 // Moves to the next row that isn't blank, or returns false if there's none.
 fn next_filled(edit reader: csv.Reader) -> Bool {
