@@ -25,13 +25,15 @@ fn Extension.include(edit self, run: Run, copies: Copies) {
 }
 
 // How much more would have to be asked for: how many of the countries, media and dates would
-// change, then how many days would be added, and then whether the print run would grow.
-fn Extension.distance(self, run: Run, copies: Copies) -> (Int, Int, Bool) {
+// change, then how many days would be added, then how many single countries and media, and then
+// whether the print run would grow.
+fn Extension.distance(self, run: Run, copies: Copies) -> (Int, Int, Int, Bool) {
   added_days = @wanted.period.including(run.period).days() - @wanted.period.days()
-  changes = Int(not @wanted.countries.has(run.country))
-    + Int(not @wanted.media.has(run.medium))
-    + Int(added_days > 0)
-  (changes, added_days, @wanted.limit is some(limit) and @copies_needed + copies > limit)
+  added_countries = @wanted.countries.count_lacking(run.country)
+  added_media = @wanted.media.count_lacking(run.medium)
+  changes = Int(added_countries > 0) + Int(added_media > 0) + Int(added_days > 0)
+  grows = @wanted.limit is some(limit) and @copies_needed + copies > limit
+  (changes, added_days, added_countries + added_media, grows)
 }
 
 // Returns an extension that changes nothing yet for each of the picture's licenses. If it has

@@ -1,6 +1,7 @@
 import ./catalog { Catalog }
 import ./clearance { clear }
-import ./samples { license, placement, run }
+import ./groups { Selection }
+import ./samples { groups_of, license, placement, run }
 import ./terms { any_name }
 
 // The licenses to ask for, with the positions of those that they replace.
@@ -37,6 +38,28 @@ test "a license that needs one term changed is nearer than one that needs two" {
 
 test "of two licenses that are as near, the one with enough copies left is extended" {
   expect asked([license(1, 2, 8), license(1, 2, 9)], [run(3, 4, 9)]) == [(1, license(1, 4, 9))]
+}
+
+// The license, for these countries or groups in place of Germany.
+fn selling(countries: List<Text>, held: License) -> License {
+  known = groups_of("DACH: DE AT CH; Europe: DACH FR")
+  License { ..held, countries: :among(Selection(known, countries)) }
+}
+
+test "the fewest single names added decides after the days added, and before the copies" {
+  ad = [Run { ..run(1, 10, 5), country: "DACH" }]
+  german = selling(["DE"], license(1, 10))
+  expect asked([german, selling(["AT", "CH"], license(1, 10, 1))], ad)[0].0 == 1
+  expect asked([selling(["AT", "CH"], license(1, 8)), selling(["FR"], license(1, 9))], ad)[0].0 == 1
+
+  // One medium is fewer than two countries.
+  web = License { ..selling(["Europe"], license(1, 10)), media: :only(["web"]) }
+  expect asked([german, web], ad)[0].0 == 1
+}
+
+test "any counts as one name added, however many the license lacks" {
+  ad = [Run { ..run(1, 10, 5), country: any_name }]
+  expect asked([selling(["DE"], license(1, 10)), selling(["Europe"], license(1, 10))], ad)[0].0 == 0
 }
 
 test "a picture with no license gets one new license for all its uses" {

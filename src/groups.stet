@@ -81,6 +81,12 @@ pub fn Selection.has(self, name: Text) -> Bool {
   @groups.singles_by_name.get(name) is some(wanted) and @singles.has_all(wanted)
 }
 
+// Counts the singles that the name stands for, and that it doesn't have.
+pub fn Selection.count_lacking(self, name: Text) -> Int {
+  wanted = @groups.singles_by_name[name]
+  wanted.count() - wanted.count_shared(@singles)
+}
+
 // Names what's lacking: a whole group if none of it is held, and otherwise its members in turn.
 fn Selection.names_lacking(self, name: Text) -> List<Text> {
   var lacking = List<Text>(), held = copy @singles, waiting: List<Text> = [name]

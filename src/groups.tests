@@ -1,11 +1,11 @@
-import ./samples { groups }
+import ./samples { groups_of }
 
 fn singles_in(known: Groups, name: Text) -> List<Text> {
   known.singles_by_name[name].list().map(at => known.singles[at]).sorted()
 }
 
 test "a group stands for exactly its members, however deep and in whatever order" {
-  known = groups("World: Europe US; Europe: DACH Alps; DACH: DE AT CH; Alps: CH IT")
+  known = groups_of("World: Europe US; Europe: DACH Alps; DACH: DE AT CH; Alps: CH IT")
   expect singles_in(known, "World") == ["AT", "CH", "DE", "IT", "US"]
   expect singles_in(known, "Alps") == ["CH", "IT"]
   expect singles_in(known, "CH") == ["CH"]
@@ -13,13 +13,13 @@ test "a group stands for exactly its members, however deep and in whatever order
 }
 
 test "a selection has a group only if it has all of it" {
-  alpine = Selection(groups("Europe: DACH FR; DACH: DE AT CH; Alps: AT CH"), ["Alps", "DE"])
+  alpine = Selection(groups_of("Europe: DACH FR; DACH: DE AT CH; Alps: AT CH"), ["Alps", "DE"])
   expect alpine.has("DACH") and alpine.has("CH")
   expect not alpine.has("Europe") and not alpine.has("FR") and not alpine.has("any")
 }
 
 fn asked_for(held: List<Text>, wanted: List<Text>) -> List<Text> {
-  var selection = Selection(groups("Europe: DACH Alps UK; DACH: DE AT CH; Alps: IT CH FR"), held)
+  var selection = Selection(groups_of("Europe: DACH Alps UK; DACH: DE AT CH; Alps: IT CH FR"), held)
   for name in wanted { selection.add(name) }
 
   selection.added

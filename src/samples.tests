@@ -36,7 +36,7 @@ pub fn placement(pictures: Str, runs: List<Run>) -> Placement {
 }
 
 // Takes rows such as "DACH: DE AT CH; Europe: DACH FR".
-pub fn groups(rows: Str) -> Frozen<Groups> {
+pub fn groups_of(rows: Str) -> Frozen<Groups> {
   members = Map.of(rows.split_text("; "), row => {
     (group, some(names)) = row.cut(':') else panic("a row has a colon")
     (Text(group), names.words().map(name => Text(name)))

@@ -37,6 +37,13 @@ pub fn Scope.has(self, name: Text) -> Bool {
   }
 }
 
+// Counts the single names that `add` would add. "any" counts as one.
+pub fn Scope.count_lacking(self, name: Text) -> Int {
+  if self is :among(selection) and name != any_name { return selection.count_lacking(name) }
+
+  Int(not @has(name))
+}
+
 pub spec fn Scope.includes(self, other: Scope) -> Bool {
   every name: Text {
     if other.has(name) { @has(name) }
