@@ -299,3 +299,62 @@ test "an exception is a mistake without the option" with scenarios {
     `licenses.csv:2: "except" needs a --groups file that has groups of countries`
   )
 }
+
+test "a row that the licenses only permit between them is to be split, and still gets a request"
+    with scenarios {
+  files = Files {
+    groups: "DACH,country,DE;AT;CH",
+    licenses: """
+      L1,beach,CH,print,2027-01-01,2027-03-31,unlimited
+      L2,beach,DE;AT,print,2027-01-01,2027-12-31,unlimited
+      L3,beach,CH,print,2027-04-01,2027-06-30,unlimited
+      L4,family,CH,print,any,any,unlimited
+      L5,family,DE;AT,print,any,any,unlimited
+      """,
+    placements: """
+      P1,Spring,a,DACH,print,2027-03-27,2027-04-05,1000
+      P2,Summer,a,DACH,print,2027-06-26,2027-07-05,1000
+      P3,Spring,b,DACH,print,2027-03-01,2027-03-01,900
+      P4,Spring,b,DE,print,2027-03-01,2027-03-01,800
+      P4,Spring,b,CH,print,2027-03-01,2027-03-01,100
+      """,
+    layouts: """
+      a,beach,
+      b,family,
+      """,
+  }
+
+  report = """
+    Cleared: 1 of 4 placements
+
+    PLACEMENTS
+    placement  campaign  layout  status
+    P1         Spring    a       NOT CLEARED
+    P2         Summer    a       NOT CLEARED
+    P3         Spring    b       NOT CLEARED
+    P4         Spring    b       cleared
+
+    UNCOVERED USES
+    placement  picture  found in  country  medium  dates                     copies  why
+    P1         beach    a         DACH     print   2027-03-27 to 2027-04-05   1,000  split the row: no one license permits it all
+    P2         beach    a         DACH     print   2027-06-26 to 2027-07-05   1,000  outside each license's terms
+    P3         family   b         DACH     print   2027-03-01                   900  split the row: no one license permits it all
+
+    EXTENSIONS TO REQUEST
+    license  picture  ask for           placements
+    L2       beach    add countries CH  P1, P2
+    L5       family   add countries CH  P3
+
+    LICENSES NEVER NEEDED
+    license  picture  why
+    L1       beach    no use is within its terms
+    L2       beach    no use is within its terms, but keep it for the extension above
+    L3       beach    no use is within its terms
+
+    ASSIGNMENTS
+    placement  picture  found in  country  medium  dates       copies  license
+    P4         family   b         DE       print   2027-03-01     800  L5
+    P4         family   b         CH       print   2027-03-01     100  L4
+    """
+  files.expect_report(1, report)
+}

@@ -53,7 +53,8 @@ pub fn Groups.is_empty(self) -> Bool { @members.is_empty() }
 // Whether the name is a group or a member.
 pub fn Groups.knows(self, name: Text) -> Bool { @singles_by_name.has(name) }
 
-fn Groups.singles_in(self, names: [Text]) -> BitSet {
+// Returns the positions in `singles` of all that the names stand for.
+pub fn Groups.singles_in(self, names: [Text]) -> BitSet {
   var singles = BitSet()
   for name in names { singles.add_all(@singles_by_name[name]) }
 
@@ -79,6 +80,11 @@ pub fn Selection.is_empty(self) -> Bool { @singles.is_empty() }
 // Whether it has every single that the name stands for.
 pub fn Selection.has(self, name: Text) -> Bool {
   @groups.singles_by_name.get(name) is some(wanted) and @singles.has_all(wanted)
+}
+
+pub fn Selection.shared_with(self, take singles: BitSet) -> BitSet {
+  singles.retain_all(@singles)
+  singles
 }
 
 // Counts the singles that the name stands for, and that it doesn't have.

@@ -5,6 +5,7 @@ import ./division { Use }
 import ./extensions { Extension }
 import ./ledger { Entry, Ledger }
 import ./requests { requests_for }
+import ./splitting { is_permitted_if_split }
 import ./terms { License, Period }
 
 // A column of numbers is aligned right.
@@ -61,7 +62,13 @@ fn use_cells(placement_id: Text, use: Use, copies: Int) -> List<Text> {
 
 fn why_uncovered(ledger: Ledger, entry: Entry) -> Text {
   if ledger.catalog.for_picture(entry.use.picture.id).is_empty() { return "no license" }
-  if entry.use.licenses.is_empty() { return "outside each license's terms" }
+  if entry.use.licenses.is_empty() {
+    if is_permitted_if_split(ledger.catalog, entry.use.picture.id, entry.use.run) {
+      return "split the row: no one license permits it all"
+    }
+
+    return "outside each license's terms"
+  }
 
   "used up: {entry.use.licenses.map(at => ledger.catalog.licenses[at].id).join(", ")}"
 }
