@@ -1,17 +1,32 @@
-// Small random agencies, their three files, and a slow model of what they need. The model looks at
+// Small random agencies, their files, and a slow model of what they need. The model looks at
 // each day by itself, tries every set of licenses, and calls none of the program's code.
 import random
 import ./catalog { Catalog }
 import ./clearance { clear }
-import ./input { read_layouts, read_licenses, read_placements }
+import ./groups { GroupsByKind }
+import ./input { read_groups, read_layouts, read_licenses, read_placements }
 import ./ledger { Ledger }
 import ./sheet { InputError }
 
-// A country or a medium is a position in one of these, and a set of them has a bit for each. Only
-// `everywhere` has the last bit.
-pub const countries = ["DE", "FR", "AT", "any"]
-pub const media = ["print", "web", "tv", "any"]
+// A country or a medium is a position in one of these, and a set of them has a bit for each single
+// name. Only `everywhere` has the bit for "any". The names after that are groups.
+pub const countries = ["DE", "FR", "AT", "any", "EAST", "WEST", "EU"]
+pub const media = ["print", "web", "tv", "any", "offline", "screens", "channels"]
 pub const everywhere = 15
+
+// The groups of both kinds have the same shape: two that overlap, and one of those two.
+pub const members: List<List<Int>> = [[], [], [], [], [0, 2], [2, 1], [5, 4]]
+
+pub fn singles(name: Int) -> Int {
+  if members[name].is_empty() { 1 << name } else { singles_of_all(members[name]) }
+}
+
+fn singles_of_all(names: [Int]) -> Int {
+  var set = 0
+  for name in names { set |= singles(name) }
+
+  set
+}
 
 // Days are the 1st to the 9th of January, and these stand for a license with no start or no end.
 const no_start = 0
@@ -24,7 +39,14 @@ pub data Ad { campaign: Int, layout: Int, bookings: List<Booking> }
 // A row of the layouts file. It only lists layouts with lower numbers, so there's no cycle.
 pub data Contents { layout: Int, pictures: List<Int>, layouts: List<Int> }
 
-pub data Agency { licenses: List<Bought>, ads: List<Ad>, contents: List<Contents> }
+pub data Agency {
+  licenses: List<Bought>,
+  ads: List<Ad>,
+  contents: List<Contents>,
+  has_country_groups: Bool = false,
+  has_medium_groups: Bool = false,
+  shorthand: u64? = none,  // A seed for wording the licenses, or none to write out their singles.
+}
 
 // One picture on one day. `licenses` has a bit for each license that permits it.
 pub data Need { licenses: Int, copies: Int }
@@ -101,6 +123,27 @@ fn crowded_agency(edit rng: random.Rng) -> Agency {
   Agency { licenses, ads, contents: [Contents { layout: 0, pictures: [0], layouts: [] }] }
 }
 
+// Gives the agency groups of one kind or both, ads that name them, and narrower licenses.
+fn with_groups(take agency: Agency, edit rng: random.Rng) -> Agency {
+  kinds = rng.below(4)
+  agency.has_country_groups = kinds != 0
+  agency.has_medium_groups = kinds != 1
+  agency.shorthand = u64(rng.below(1_000_000))
+  for edit bought in agency.licenses {
+    if rng.below(3) == 0 { bought.countries = 1 + rng.below(7) }
+    if rng.below(2) == 0 { bought.media = 1 + rng.below(7) }
+  }
+
+  for edit ad in agency.ads {
+    for edit booking in ad.bookings {
+      if agency.has_country_groups and rng.below(2) == 0 { booking.country = 4 + rng.below(3) }
+      if agency.has_medium_groups and rng.below(3) == 0 { booking.medium = 4 + rng.below(3) }
+    }
+  }
+
+  agency
+}
+
 pub fn Agency.shows(self, layout: Int, picture: Int) -> Bool {
   @contents.any(row => {
     row.layout == layout
@@ -121,8 +164,8 @@ pub fn Agency.pictures_of(self, ad: Ad) -> List<Int> {
 
 pub fn Bought.permits(self, picture: Int, country: Int, medium: Int, day: Int) -> Bool {
   @picture == picture
-    and has_bit(@countries, country)
-    and has_bit(@media, medium)
+    and (singles(country) & ~@countries) == 0
+    and (singles(medium) & ~@media) == 0
     and @first <= day <= @last
 }
 
@@ -169,10 +212,42 @@ pub fn Agency.shortfall(self, needs: [Need], kept: Int = -1) -> Int {
   worst
 }
 
-fn scope_cell(set: Int, names: [Str; 4]) -> Text {
+fn list_cell(list: [Int], names: [Str; 7]) -> Text { list.map(n => names[n]).join(";") }
+
+// Given a seed, this words the set at random, with groups and exceptions.
+fn scope_cell(set: Int, names: [Str; 7], shorthand: u64?) -> Text {
   if set == everywhere { return "any" }
 
-  [0, 1, 2].filter(n => has_bit(set, n)).map(n => names[n]).join(";")
+  seed = shorthand else return list_cell([0, 1, 2].filter(n => has_bit(set, n)), names)
+  var rng = random.new(seed)
+  loop {
+    listed = List.filled_by(rng.below(4), _ => [0, 1, 2, 4, 5, 6][rng.below(6)])
+    excepted = List.filled_by(rng.below(3), _ => [0, 1, 2, 4, 5, 6][rng.below(6)])
+    (first, cell) = if listed.is_empty() {
+      (7, Text("any"))
+    } else {
+      (singles_of_all(listed), list_cell(listed, names))
+    }
+
+    if (first & ~singles_of_all(excepted)) != set or cell == "any" and excepted.is_empty() {
+      continue
+    }
+
+    return if excepted.is_empty() { cell } else { "{cell} except {list_cell(excepted, names)}" }
+  }
+}
+
+// The outer group comes first, and each member has a row of its own.
+pub fn Agency.groups_file(self) -> Text {
+  var text = "group,kind,members\n"
+  for group in [6, 4, 5] {
+    for member in members[group] {
+      if @has_country_groups { text.add("{countries[group]},country,{countries[member]}\n") }
+      if @has_medium_groups { text.add("{media[group]},medium,{media[member]}\n") }
+    }
+  }
+
+  text
 }
 
 pub fn date_cell(day: Int) -> Text {
@@ -183,8 +258,12 @@ pub fn Agency.licenses_file(self) -> Text {
   var text = "license,picture,countries,media,from,to,copies\n"
   for at, bought in @licenses {
     limit = if bought.limit is some(copies) { "{copies}" } else { Text("unlimited") }
-    text.add("L{at},pic{bought.picture},{scope_cell(bought.countries, countries)},")
-    text.add("{scope_cell(bought.media, media)},")
+    seed = @shorthand.map(first => first + u64(at))
+    text.add("L{at},pic{bought.picture},")
+    text.add(
+      "{scope_cell(bought.countries, countries, if @has_country_groups { seed } else { none })},"
+    )
+    text.add("{scope_cell(bought.media, media, if @has_medium_groups { seed } else { none })},")
     text.add("{date_cell(bought.first)},{date_cell(bought.last)},{limit}\n")
   }
 
@@ -217,16 +296,24 @@ pub fn Agency.placements_file(self) -> Text {
   text
 }
 
+fn Agency.groups(self) -> GroupsByKind { read_groups(@groups_file()) }
+
 pub fn Agency.cleared_with(self, catalog: Catalog) -> Ledger {
-  clear(catalog, read_placements(@placements_file(), read_layouts(@layouts_file())))
+  clear(catalog, read_placements(@placements_file(), read_layouts(@layouts_file()), @groups()))
 }
 
-pub fn Agency.cleared(self) -> Ledger { @cleared_with(read_licenses(@licenses_file())) }
+pub fn Agency.cleared(self) -> Ledger { @cleared_with(read_licenses(@licenses_file(), @groups())) }
 
 pub fn for_agencies(seed: u64, verify: fn(Agency, Ledger) fails InputError) {
   var rng = random.new(seed)
   for round in 0..15 {
     agency = if round < 10 { random_agency(edit rng) } else { crowded_agency(edit rng) }
+    verify(agency, agency.cleared())
+  }
+
+  for round in 0..6 {
+    plain = if round < 3 { random_agency(edit rng) } else { crowded_agency(edit rng) }
+    agency = with_groups(plain, edit rng)
     verify(agency, agency.cleared())
   }
 }

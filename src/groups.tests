@@ -1,3 +1,4 @@
+import random
 import ./samples { groups_of }
 
 fn singles_in(known: Groups, name: Text) -> List<Text> {
@@ -34,4 +35,46 @@ test "a group is asked for by name if none of it is held, and otherwise member b
 
 test "what two of a group's members share is asked for once" {
   expect asked_for(["UK"], ["Europe"]) == ["DACH", "IT", "FR"]
+}
+
+fn singles_below(members: Map<Text, List<Text>>, name: Text) -> List<Text> {
+  inner = members.get(name) else return [name]
+  inner.flat_map(member => singles_below(members, member))
+}
+
+// There are enough singles to need more than one word of a bit set.
+test "in any nesting, a name is selected if each single in it is listed and not excepted" (
+  seed: u64,
+) {
+  var rng = random.new(seed), names = List.filled_by(150, n => "c{n}")
+  var rows: List<(Text, List<Text>)> = [("all", names)]
+  for group in 0..20 {
+    // The later names, which are groups, are the likelier.
+    rows.push(
+      (
+        "g{group}",
+        List.filled_by(
+          1 + rng.below(3),
+          _ => names[names.size - 1 - rng.below(1 + rng.below(names.size))],
+        ),
+      )
+    )
+    names.push("g{group}")
+  }
+
+  rng.shuffle(edit rows)
+  members = Map.of_pairs(rows)
+  listed = ["all"].filter(_ => rng.below(2) == 0).map(name => Text(name))
+    + names.filter(_ => rng.below(3) == 0)
+  excepted = names.filter(_ => rng.below(12) == 0)
+  selection = Selection(Frozen.of(Groups(members)), listed, excepted)
+  permitted = Set.of(listed.flat_map(name => singles_below(members, name)))
+    .difference(Set.of(excepted.flat_map(name => singles_below(members, name))))
+  for name in names + ["all"] {
+    lacking = Set.of(singles_below(members, name)).difference(permitted)
+    expect selection.has(name) == lacking.is_empty()
+    expect selection.count_lacking(name) == lacking.size
+    asked = selection.names_lacking(name).map(each => Set.of(singles_below(members, each)).keys())
+    expect asked.join([]).sorted() == lacking.keys().sorted()
+  }
 }

@@ -1,6 +1,7 @@
 // Reads the report back from its text, as a user would, and checks it against the slow model.
 import ./agencies {
   Ad, Agency, Booking, Bought, Need, countries, date_cell, everywhere, for_agencies, has_bit, media,
+  members, singles,
 }
 import ./report { report }
 
@@ -112,6 +113,22 @@ test "every day and copy of every picture is shown as assigned or as uncovered" 
   })
 }
 
+fn names_in(set: Int) -> List<Int> { [0, 1, 2, 3].filter(name => has_bit(set, name)) }
+
+fn is_permitted_in_pieces(agency: Agency, part: Part) -> Bool {
+  for country in names_in(singles(part.days.country)) {
+    for medium in names_in(singles(part.days.medium)) {
+      for day in part.days.first..=part.days.last {
+        if not agency.licenses.any(bought => bought.permits(part.picture, country, medium, day)) {
+          return false
+        }
+      }
+    }
+  }
+
+  true
+}
+
 // Checks where a line says that its picture is, and the license or the reason that it gives.
 fn expect_true_of(agency: Agency, ad: Ad, part: Part, line: Line) {
   found_in = number(line["found in"])
@@ -125,6 +142,8 @@ fn expect_true_of(agency: Agency, ad: Ad, part: Part, line: Line) {
       List.filled_by(agency.licenses.size, at => Int(at)).filter(at => has_bit(part.licenses, at))
     expect line["why"] == "used up: {permitting.map(at => "L{at}").join(", ")}"
     expect line["copies"] != "0"
+  } else if is_permitted_in_pieces(agency, part) {
+    expect line["why"] == "split the row: no one license permits it all"
   } else if agency.licenses.any(bought => bought.picture == part.picture) {
     expect line["why"] == "outside each license's terms"
   } else {
@@ -208,12 +227,12 @@ test "the licenses never needed are those with no assignment, each with its reas
   })
 }
 
-fn position(name: Str, names: [Str; 4]) -> Int { names.find(name) else panic("{name} is unknown") }
+fn position(name: Str, names: [Str; 7]) -> Int { names.find(name) else panic("{name} is unknown") }
 
-fn scope_of(list: Str, names: [Str; 4]) -> Int {
+fn scope_of(list: Str, names: [Str; 7]) -> Int {
   var set = 0
   for name in list.split_text(", ") {
-    set |= if name == "any" { everywhere } else { 1 << position(name, names) }
+    set |= if name == "any" { everywhere } else { singles(position(name, names)) }
   }
 
   set
@@ -370,7 +389,18 @@ test "a request asks for nothing, and names no placement, that no uncovered use 
 
 // What the licenses have to carry. `covered` may go to any license that permits it today. The other
 // lists have an item for each license: the copies assigned to it, and those its request is for.
-data Load { agency: Agency, covered: List<Need>, used: List<Int>, uncovered: List<Int> }
+// `extends` has the license that each line of UNCOVERED USES goes to, or none for a new one.
+data Load {
+  agency: Agency,
+  covered: List<Need>,
+  used: List<Int>,
+  uncovered: List<Int>,
+  extends: List<Int?>,
+}
+
+fn singles_added(held: Int, wider: Int) -> Int {
+  if wider == everywhere and held != everywhere { 1 } else { names_in(wider & ~held).size }
+}
 
 // Works that out from the assignments and the uncovered uses, without looking at the requests.
 fn load_in(agency: Agency, text: Str) -> Load {
@@ -384,24 +414,28 @@ fn load_in(agency: Agency, text: Str) -> Load {
 
   used = List.filled_by(agency.licenses.size, at => copies_in(from_license(assigned, at)))
   var extended = copy agency.licenses, uncovered = List.filled(agency.licenses.size, 0)
+  var extends = List<Int?>()
   for line in section(text, "UNCOVERED USES") {
     (use, copies) = (least_for(line), number(line["copies"]))
-    var choices = List<(Int, Int, Bool, Int)>()
+    var choices = List<(Int, Int, Int, Bool, Int)>()
     for at, held in extended {
       if held.picture != use.picture { continue }
       wider = widened(held, use)
       days = (wider.last - wider.first) - (held.last - held.first)
       changes = Int(wider.countries != held.countries) + Int(wider.media != held.media)
       grows = copies > 0 and held.limit is some(limit) and used[at] + uncovered[at] + copies > limit
-      choices.push((changes + Int(days > 0), days, grows, at))
+      added =
+        singles_added(held.countries, wider.countries) + singles_added(held.media, wider.media)
+      choices.push((changes + Int(days > 0), days, added, grows, at))
     }
 
-    (_, _, _, nearest) = choices.min() else continue
+    extends.push(choices.min().map(choice => choice.4))
+    (_, _, _, _, nearest) = choices.min() else continue
     extended[nearest] = widened(extended[nearest], use)
     uncovered[nearest] += copies
   }
 
-  Load { agency, covered, used, uncovered }
+  Load { agency, covered, used, uncovered, extends }
 }
 
 // How many copies can't fit on the `kept` licenses, if we buy that many `more` of each.
@@ -489,6 +523,75 @@ test "the copies asked for are enough, and no request could do with one fewer" (
   })
 }
 
+// Adds the name to what's `held`, and returns the names to ask for.
+fn ask_for(edit held: Int, name: Int) -> List<Int> {
+  if (singles(name) & ~held) == 0 { return [] }
+  if (singles(name) & held) != 0 {
+    return members[name].flat_map(member => ask_for(edit held, member))
+  }
+
+  held |= singles(name)
+  [name]
+}
+
+// What a license that has the set would have to add, for the uses with these names.
+fn names_to_add(set: Int, used: [Text], names: [Str; 7]) -> Text {
+  if set == everywhere { return "" }
+  if used.has("any") { return "any" }
+
+  var held = set
+  used
+    .flat_map(name => ask_for(edit held, position(name, names)))
+    .map(name => names[name])
+    .join(", ")
+}
+
+test "a request is for the nearest license, and names just what that lacks" (seed: u64) {
+  for_agencies(seed, (agency, ledger) => {
+    text = report(ledger)
+    (uncovered, requests) =
+      (section(text, "UNCOVERED USES"), section(text, "EXTENSIONS TO REQUEST"))
+    extends = load_in(agency, text).extends
+    var by_request = Map<(Int?, Text), List<Line>>()
+    for at, line in uncovered {
+      by_request.get_or_insert((extends[at], line["picture"]), []).push(line)
+    }
+
+    expect requests.size == by_request.size
+    for request in requests {
+      at = if request["license"] == "(new)" { none } else { some(number(request["license"])) }
+      lines = by_request[(at, request["picture"])]
+      held = at.map(license => agency.licenses[license])
+      added = [
+        names_to_add(held?.countries else 0, lines.map(line => line["country"]), countries),
+        names_to_add(held?.media else 0, lines.map(line => line["medium"]), media),
+      ]
+
+      asks = request["ask for"].split_text("; ")
+      printed = if at is none {
+        [asks[0], asks[1]]
+      } else {
+        [added_in(asks, "add countries "), added_in(asks, "add media ")]
+      }
+
+      expect printed[0] == added[0] and printed[1] == added[1]
+    }
+  })
+}
+
+fn added_in(asks: [Str], start: Str) -> Str {
+  from asks
+
+  asks.filter_map(each => each.strip_prefix(start)).first() else ""
+}
+
+test "writing out the single names that each license permits changes nothing" (seed: u64) {
+  for_agencies(seed, (agency, ledger) => {
+    if agency.shorthand is none { return }
+    expect report(Agency { ..agency, shorthand: none }.cleared()) == report(ledger)
+  })
+}
+
 // Otherwise the tests above could pass without meeting the lines that are easiest to get wrong.
 test "the random agencies have the rarer kinds of line" {
   var met = Set<Text>()
@@ -546,4 +649,24 @@ test "the random agencies have the rarer ways of making room" {
 
   expect met.keys().sorted()
     == ["a spare license kept", "enough room", "room that an earlier request got", "some room"]
+}
+
+test "the random agencies have each thing that groups bring" {
+  var met = Set<Text>()
+  for seed in 0..30 {
+    for_agencies(u64(seed), (agency, ledger) => {
+      text = agency.licenses_file() + report(ledger)
+      for phrase in [
+        "any except", "EU except", "add countries WEST", "add media screens", "split the",
+      ] {
+        if text.contains(phrase) { met.add(phrase) }
+      }
+
+      if section(text, "ASSIGNMENTS").any(line => line["country"] == "EU") {
+        met.add("EU assigned")
+      }
+    })
+  }
+
+  expect met.size == 6
 }
