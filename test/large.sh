@@ -5,11 +5,14 @@ set -e
 license_header=license,picture,countries,media,from,to,copies
 placement_header=placement,campaign,layout,country,medium,from,to,copies
 
+# Takes the exit code and the first line to expect, and then any options.
 expect_summary() {
+  expected_code=$1 summary=$2
+  shift 2
   code=0
-  "$PROGRAM" licenses placements layouts > out || code=$?
-  if [ "$code" != "$1" ] || [ "$(head -n 1 out)" != "$2" ]; then
-    echo "expected exit code $1 and '$2', but got $code and '$(head -n 1 out)'"
+  "$PROGRAM" "$@" licenses placements layouts > out || code=$?
+  if [ "$code" != "$expected_code" ] || [ "$(head -n 1 out)" != "$summary" ]; then
+    echo "expected exit code $expected_code and '$summary', but got $code and '$(head -n 1 out)'"
     exit 1
   fi
 }
@@ -58,3 +61,41 @@ echo 'W,C,n0,c2001,web,2027-01-01,2027-01-01,10' >> placements
 expect_summary 1 'Cleared: 2,001 of 2,002 placements'
 grep -q '^L2000  *deep  *add media web; 6 more copies  *W$' out
 grep -q '^spare .*, but keep it for the extension above$' out
+
+# 100,000 placements name a group of 200 countries, in 10 media. Each picture has two licenses that
+# each except a country. For a third of the pictures that's the same country, and another third have
+# a license for the whole group too.
+awk 'BEGIN {
+  print "group,kind,members"
+  for (i = 0; i < 200; i++) print "r" i % 10 ",country,c" i
+  for (i = 0; i < 10; i++) print "World,country,r" i "\nall,medium,m" i
+}' > groups
+awk -v header=$license_header 'BEGIN {
+  print header
+  for (i = 0; i < 5000; i++) {
+    print "A" i ",p" i ",any except c" i % 200 ",all,any,any,unlimited"
+    print "B" i ",p" i ",World except c" (i + (i % 3 > 0)) % 200 ",any,any,any,unlimited"
+    if (i % 3 == 2) print "C" i ",p" i ",World,all,any,any,unlimited"
+  }
+}' > licenses
+awk 'BEGIN {
+  print "layout,pictures,layouts"
+  for (i = 0; i < 5000; i++) print "page" i ",p" i ","
+}' > layouts
+awk -v header=$placement_header 'BEGIN {
+  print header
+  for (i = 0; i < 100000; i++) print "P" i ",C,page" i % 5000 ",World,all,2027-01-01,2027-01-31,1000"
+}' > placements
+expect_summary 1 'Cleared: 33,320 of 100,000 placements' --groups groups
+[ "$(grep -c 'split the row' out)" = 33340 ]
+grep -q '^A201  *p201  *add countries C1  *P201, ' out
+
+# The excepted country is 100,000 groups deep, and there are 2^100,000 ways to reach it.
+awk 'BEGIN {
+  print "group,kind,members\ng0,country,DE;FR"
+  for (i = 1; i <= 100000; i++) print "g" i ",country,g" i - 1 ";g" i - 1
+}' > groups
+printf '%s\nL,p0,g100000 except FR,any,any,any,1\n' $license_header > licenses
+printf '%s\nP,C,page0,g100000,print,2027-01-01,2027-01-01,1\n' $placement_header > placements
+expect_summary 1 'Cleared: 0 of 1 placement' --groups groups
+grep -q '^L  *p0  *add countries FR  *P$' out
