@@ -144,6 +144,7 @@ pub fn extensions_for(ledger: Ledger) -> List<Extension> {
 
   var by_picture = Map<Text, List<Extension>>()
   for done, outcome in ledger.outcomes {
+    invariant are_sound(by_picture, ledger.catalog.licenses)
     invariant every earlier in ledger.outcomes[..done] {
       every entry in earlier.entries {
         entry.is_fully_granted() or is_answered(by_picture, earlier.placement.id, entry.use)
@@ -151,6 +152,8 @@ pub fn extensions_for(ledger: Ledger) -> List<Extension> {
     }
 
     for entry in outcome.entries {
+      invariant are_sound(by_picture, ledger.catalog.licenses)
+
       if not entry.is_covered() {
         ask_for(edit by_picture, ledger, outcome.placement.id, entry)
       }

@@ -35,7 +35,7 @@ fn before_moving(ledger: Ledger, extensions: [Extension]) -> Sharing {
 spec fn is_lowered(after: Extension, before: Extension) -> Bool {
   after.replaces == before.replaces
     and after.placements == before.placements
-    and after.wanted == License { ..before.wanted, limit: after.wanted.limit }
+    and identical(after.wanted, License { ..before.wanted, limit: after.wanted.limit })
     and before.wanted.includes(after.wanted)
 }
 

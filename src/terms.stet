@@ -45,6 +45,8 @@ pub fn Scope.count_lacking(self, name: Text) -> Int {
 }
 
 pub spec fn Scope.includes(self, other: Scope) -> Bool {
+  opaque
+
   every name: Text {
     if other.has(name) { @has(name) }
   }
