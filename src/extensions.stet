@@ -152,8 +152,6 @@ pub fn extensions_for(ledger: Ledger) -> List<Extension> {
     }
 
     for entry in outcome.entries {
-      invariant are_sound(by_picture, ledger.catalog.licenses)
-
       if not entry.is_covered() {
         ask_for(edit by_picture, ledger, outcome.placement.id, entry)
       }

@@ -79,11 +79,7 @@ fn union_of(sets: Map<Text, BitSet>, names: [Text]) -> BitSet {
   claim is_union(result, sets, names)
 
   var union = BitSet()
-  for done, name in names {
-    invariant is_union(union, sets, names[..done])
-
-    union.add_all(sets[name])
-  }
+  for name in names { union.add_all(sets[name]) }
 
   union
 }

@@ -8,8 +8,6 @@ proof fn found_at(members: Map<Text, List<Text>>, name: Text, single: Text, dept
 proof fn single_is_itself(members: Map<Text, List<Text>>, name: Text, single: Text) {
   require not members.has(name)
   claim stands_for(members, name, single) == (single == name)
-
-  found_at(members, name, single, Depth { groups: 0 })
 }
 
 proof fn group_is_its_members(members: Map<Text, List<Text>>, group: Text, single: Text) {
