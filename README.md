@@ -16,7 +16,7 @@ A request asks only for the copies that we'd still lack after moving covered cop
 that we hold. If that counts on a license that was never needed, the report says to keep it.
 
 ## The files
-All three are UTF-8 CSV with a header. Dates are written as 2027-03-31, and both `from` and `to` are
+All are UTF-8 CSV with a header. Dates are written as 2027-03-31, and both `from` and `to` are
 included. A list has semicolons between its names.
 
 **Licenses** have a row each. Write `any` for countries, media or a date that isn't restricted, and
@@ -48,6 +48,28 @@ pictures at all, write `none`.
     collage,beach;family,
     summer-page,logo,collage
 
+**Groups** name regions and sets of media. They're optional, and are read with `--groups FILE`. A
+member may be a group, and a group's rows add up.
+
+    group,kind,members
+    DACH,country,DE;AT;CH
+    Europe,country,DACH;FR;UK
+    North America,country,US;CA
+    print,medium,magazine;newspaper
+
+Once the file has a row of a kind, every name of that kind in a license or a placement has to be
+`any`, a group or a member, so that a misspelled exception can't clear an ad. A license may then list
+groups of that kind, and go on with `except` and a second list. An ad in `any` still needs a license
+for plain `any`. A request to add a name that's excepted asks to lift the exception for it.
+
+    L-102,beach,Europe except DACH,print,any,any,50000
+    L-103,family,any except North America,any except newspaper,any,any,unlimited
+
+A placement's row may name a group as its country, its medium or both. We can't tell where its copies
+go, so **they count once, and only a license that alone permits all the group's members permits the
+row.** If several licenses permit it between them, the report says to split the row. Give each country
+or medium its own row then, with its own copies.
+
 [NOTES.md](NOTES.md) has the finer rules, and the open questions.
 
 ## How sure it is
@@ -59,6 +81,9 @@ don't show that the program never stops with a panic.
 - Each placement is given exactly its layout's pictures, however deep they are: none is missed,
   none is added, and none is there twice. The layout that one is "found in" is that layout or inside
   it, and does list the picture.
+- A license with groups or exceptions has a country, a medium or a group exactly when each single name
+  in that, however deep, is in its first list and isn't excepted. Splitting a cell into those lists,
+  what `any except` starts from, and that every name in the groups file is known, are only tested.
 - Dividing a placement keeps each day and each copy exactly once, for each picture in each of its
   rows. A part keeps its row's country and medium, and has its own days' share of the copies, which
   is less than one copy away from an even spread.
@@ -69,16 +94,17 @@ don't show that the program never stops with a panic.
 - A license is called never needed exactly when nothing is assigned to it.
 - Every uncovered use has an extension that names its placement and permits its country, medium and
   days. No extension takes a right or a copy away from its license. That the extensions have enough
-  copies between them is only tested.
+  copies between them is only tested. With groups, so are the names that are printed for them.
 - Making room on a license changes nothing in its request but the copies, and never raises those.
 
 **Checked on every run,** by a check that's proved to enforce them. If the search ever broke one,
 the program would stop with no report:
 - No license covers more copies than it allows. A copy counts once, on the day that it goes out,
   however long it then stays up.
-- Each license that a use is assigned to permits that use by itself, so terms are never mixed.
+- Each license that a use is assigned to permits that use by itself, so terms are never mixed. For a
+  group, it has every country or medium in it.
 
-**Only tested,** against a slow model on small random agencies:
+**Only tested,** against a slow model on small random agencies, with and without groups:
 - The search: a placement that fits is cleared, no more copies are uncovered than have to be, and the
   licenses never needed are all that can be given up, with no coverage lost. A print run isn't spent
   where an unlimited license that's kept would do.
@@ -87,14 +113,18 @@ the program would stop with no report:
   with it.
 - The extensions, as they're printed. Getting them all clears every placement, even if we give up the
   licenses never needed that aren't marked "keep it". Those that name a placement are enough for it,
-  and they ask for nothing that no uncovered use calls for.
+  and they ask for nothing that no uncovered use calls for. Each is for the nearest license, and names
+  just the groups, countries and media that it lacks.
+- Writing out the single names that each license permits changes nothing in the report.
 - Making room: no request could do with one copy fewer unless another asked for more, the earlier
   license gets the room first, and just the right licenses are marked "keep it".
 
 Reading cells into rows, and passing what was read from one step to the next, are only tested too, by
-those agencies and by examples. Which license is the nearest to extend, and which files are refused,
-are tested by examples.
+those agencies and by examples. Which files are refused is tested by examples.
 
 100,000 placements of 5,000 pictures take under 2 seconds. It's slower when many overlapping
 licenses for one picture run out. For 100,000 placements of that picture, 10 such licenses take
 under a second, 30 take 4 seconds, and 100 take 40.
+
+With groups of 200 countries, 100,000 placements take about a second. If they all have to be split
+among 200 licenses for one picture, they take 2 seconds, and among 400 they take 3 or 4.
