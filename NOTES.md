@@ -1,9 +1,7 @@
 # Notes
 
 ## Open questions
-1. **Is `any except World` a mistake, if World has every country in the groups file?** Yes, that
-   license is left with no country. No placement could name another, and its countries, written out,
-   would be a blank cell. The other reading would accept it, as a license that permits no use.
+None.
 
 ## Rules that must always hold
 1. No license covers more copies than it allows.
@@ -73,6 +71,8 @@
 - A license permits the single names in its first list that aren't in its list after `except`.
   Excepting a name that the first list lacks is harmless. `except` is a word of its own when spaces,
   semicolons or the cell's ends are on both sides of it.
+- `any except World` is a mistake if World has every country in the groups file, since that license
+  is left with no country. The same goes for media.
 - A placement's country or medium may be `any`, which only a license for plain `any` permits.
 - A placement's row may name groups. Its copies count once, and only a license that alone permits all
   their members permits it, or divides it.
