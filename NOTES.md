@@ -1,7 +1,15 @@
 # Notes
 
 ## Open questions
-None.
+1. **May a client see figures that other campaigns add to?** Yes, without their names. A print run's
+   `used` and `left` are the agency's, or `left` would offer copies that are gone. A request that's
+   shared with another campaign is shown whole, with that campaign's countries, media, dates and
+   copies in it. The other reading would ask for the client's part alone, but then two clients'
+   requests could count on the same spare copies.
+2. **Should a campaign's report warn that its requests may not be the last?** It doesn't. They're
+   enough beside the placements that are already cleared. But if we get only those, another campaign's
+   placement that's earlier in the file, and wasn't cleared, may take the new copies on the next run.
+   Getting the whole agency's requests clears both.
 
 ## Rules that must always hold
 1. No license covers more copies than it allows.
@@ -13,6 +21,7 @@ None.
    it, and no more copies are called uncovered than have to be.
 6. If we get every extension that's listed, and give up every license called never needed that isn't
    marked "keep it", every placement is cleared. The requests that name a placement are enough for it.
+   A campaign's report lists just those, for its own placements (see question 2).
 7. We could give up all the licenses that are called never needed, together, and lose no coverage.
 8. No request could ask for one copy fewer by moving covered copies among the licenses that we hold,
    on their present terms, without another request asking for more.
@@ -20,6 +29,7 @@ None.
    however deep in a group.
 10. On a license, groups and exceptions are only shorthand. Writing out the single names that it
     permits changes nothing in the report.
+11. A report for chosen campaigns never names another campaign, or any of its placements.
 
 ## Other rules
 - A placement's copies are spread evenly over its days, rounding toward the start.
@@ -95,3 +105,13 @@ None.
 - `none`, in any case, isn't a picture's id. A license for it is a mistake, and so is a layout's row
   that lists it with other pictures.
 - A section of the report that has no rows is left out.
+- `--campaign` only chooses what's shown. Copies are shared out, requests are made and licenses are
+  called never needed for the whole agency, so each row agrees with the agency's report.
+- A campaign's report counts and lists only its placements. It has the requests that name one of
+  them, the licenses never needed whose pictures are in them, and the print runs that they're assigned
+  to, even for 0 copies. Other campaigns and their placements are dropped from those rows' lists.
+- A license stays marked "keep it" in a campaign's report, whoever it's kept for. That's "for another
+  campaign's extension" if its own request isn't shown or, when it has none, if no request for its
+  picture is.
+- A chosen name has to match the placements file's exactly. Once the files have been read with no
+  mistake, all the names that no placement has are reported together, in sorted order.
