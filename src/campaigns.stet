@@ -1,0 +1,53 @@
+// Picks out what a report for some campaigns may show. The whole agency is still cleared, since
+// its campaigns share the licenses.
+import ./division { Placement }
+import ./extensions { Extension }
+import ./ledger { Ledger, Outcome }
+
+// The campaigns that a report is for.
+pub type Chosen = all | only(Set<Text>)
+
+pub fn Chosen.has(self, campaign: Text) -> Bool {
+  match self {
+    :all => true
+    :only(names) => names.has(campaign)
+  }
+}
+
+pub data UnknownCampaigns { names: List<Text> }
+
+// With no names, the report is for the whole agency.
+pub fn choose(names: [Text], placements: [Placement]) -> Chosen {
+  if names.is_empty() { return :all }
+
+  chosen = Set.of(names)
+  known = Set.of(placements.map(placement => placement.campaign))
+  unknown = chosen.difference(known)
+  if not unknown.is_empty() { fail UnknownCampaigns { names: unknown.keys().sorted() } }
+  :only(chosen)
+}
+
+// The chosen campaigns' placements, and the requests for them, in the agency's order.
+pub data Excerpt { outcomes: List<read Outcome>, extensions: List<Extension> }
+
+pub fn excerpt(ledger: Ledger, extensions: [Extension], chosen: Chosen) -> Excerpt {
+  from ledger
+
+  var outcomes = List<read Outcome>()
+  for outcome in ledger.outcomes {
+    if chosen.has(outcome.placement.campaign) { outcomes.push(outcome) }
+  }
+
+  if chosen is :all { return Excerpt { outcomes, extensions } }
+
+  ids = Set.of(outcomes.map(outcome => outcome.placement.id))
+  Excerpt { outcomes, extensions: naming_only(extensions, ids) }
+}
+
+// Returns the extensions that name any of these placements. Each asks for all that it did, but
+// names no other placement.
+fn naming_only(extensions: [Extension], ids: Set<Text>) -> List<Extension> {
+  extensions
+    .map(each => Extension { ..each, placements: each.placements.filter(id => ids.has(id)) })
+    .filter(each => not each.placements.is_empty())
+}

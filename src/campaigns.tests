@@ -1,0 +1,40 @@
+import ./catalog { Catalog }
+import ./clearance { clear }
+import ./extensions { extensions_for }
+import ./samples { license, placement, run }
+
+fn ad(id: Str, campaign: Str, picture: Str = "beach") -> Placement {
+  Placement { ..placement(picture, [run(1, 10, 60)]), id, campaign }
+}
+
+test "the order of the names doesn't matter, nor does giving one twice" {
+  ads = [ad("P1", "Summer"), ad("P2", "Winter"), ad("P3", "Outlet")]
+  expect choose(["Winter", "Summer", "Winter"], ads) == :only(Set.of(["Summer", "Winter"]))
+  expect choose([], ads) == :all
+}
+
+test "a name has to be a placement's campaign, exactly" {
+  name: Text = each("summer", "Summer ", "Sum", "", "P1")
+  expect choose(["Summer", name], [ad("P1", "Summer")]) fails UnknownCampaigns { names: [name] }
+}
+
+test "each unknown name is reported once, in sorted order" {
+  expect choose(["b", "a", "b"], []) fails UnknownCampaigns { names: ["a", "b"] }
+}
+
+test "an excerpt has its own placements, and names only those in a request that's shared" {
+  ledger = clear(Catalog([license(1, 10, 100)]), [
+    ad("P1", "Winter"),
+    ad("P2", "Summer"),
+    ad("P3", "Winter"),
+    ad("P4", "Winter", "sledge"),
+    ad("P5", "Summer"),
+  ])
+
+  asked = extensions_for(ledger)
+  expect asked.map(extension => extension.placements) == [["P2", "P3", "P5"], ["P4"]]
+
+  shown = excerpt(ledger, asked, :only(Set.of(["Summer"])))
+  expect shown.outcomes.map(outcome => outcome.placement.id) == ["P2", "P5"]
+  expect shown.extensions == [Extension { ..asked[0], placements: ["P2", "P5"] }]
+}
