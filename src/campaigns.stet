@@ -1,6 +1,5 @@
 // Picks out what a report for some campaigns may show. The whole agency is still cleared, since
 // its campaigns share the licenses.
-import ./division { Placement }
 import ./extensions { Extension }
 import ./ledger { Ledger, Outcome }
 
@@ -17,18 +16,29 @@ pub fn Chosen.has(self, campaign: Text) -> Bool {
 pub data UnknownCampaigns { names: List<Text> }
 
 // With no names, the report is for the whole agency.
-pub fn choose(names: [Text], placements: [Placement]) -> Chosen {
+pub fn choose(names: [Text], ledger: Ledger) -> Chosen {
   if names.is_empty() { return :all }
 
   chosen = Set.of(names)
-  known = Set.of(placements.map(placement => placement.campaign))
+  known = Set.of(ledger.outcomes.map(outcome => outcome.placement.campaign))
   unknown = chosen.difference(known)
   if not unknown.is_empty() { fail UnknownCampaigns { names: unknown.keys().sorted() } }
   :only(chosen)
 }
 
+// Whether every placement of the chosen campaigns is cleared.
+pub fn are_cleared(ledger: Ledger, chosen: Chosen) -> Bool {
+  ledger.outcomes.all(outcome => not chosen.has(outcome.placement.campaign) or outcome.is_cleared())
+}
+
 // The chosen campaigns' placements, and the requests for them, in the agency's order.
-pub data Excerpt { outcomes: List<read Outcome>, extensions: List<Extension> }
+pub data Excerpt {
+  outcomes: List<read Outcome>,
+  extensions: List<Extension>,
+  pictures: Set<Text>?,  // This is none for the whole agency, which also has unplaced pictures.
+}
+
+pub fn Excerpt.has_picture(self, picture: Text) -> Bool { @pictures?.has(picture) else true }
 
 pub fn excerpt(ledger: Ledger, extensions: [Extension], chosen: Chosen) -> Excerpt {
   from ledger
@@ -38,10 +48,11 @@ pub fn excerpt(ledger: Ledger, extensions: [Extension], chosen: Chosen) -> Excer
     if chosen.has(outcome.placement.campaign) { outcomes.push(outcome) }
   }
 
-  if chosen is :all { return Excerpt { outcomes, extensions } }
+  if chosen is :all { return Excerpt { outcomes, extensions, pictures: none } }
 
   ids = Set.of(outcomes.map(outcome => outcome.placement.id))
-  Excerpt { outcomes, extensions: naming_only(extensions, ids) }
+  pictures = Set.of(outcomes.flat_map(outcome => outcome.placement.pictures.map(each => each.id)))
+  Excerpt { outcomes, extensions: naming_only(extensions, ids), pictures }
 }
 
 // Returns the extensions that name any of these placements. Each asks for all that it did, but

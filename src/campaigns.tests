@@ -1,5 +1,6 @@
 import ./catalog { Catalog }
 import ./clearance { clear }
+import ./division { Placement }
 import ./extensions { extensions_for }
 import ./samples { license, placement, run }
 
@@ -7,23 +8,27 @@ fn ad(id: Str, campaign: Str, picture: Str = "beach") -> Placement {
   Placement { ..placement(picture, [run(1, 10, 60)]), id, campaign }
 }
 
+fn ledger_of(ads: [Placement]) -> Ledger { clear(Catalog([license(1, 10, 100)]), ads) }
+
 test "the order of the names doesn't matter, nor does giving one twice" {
-  ads = [ad("P1", "Summer"), ad("P2", "Winter"), ad("P3", "Outlet")]
-  expect choose(["Winter", "Summer", "Winter"], ads) == :only(Set.of(["Summer", "Winter"]))
-  expect choose([], ads) == :all
+  ledger = ledger_of([ad("P1", "Summer"), ad("P2", "Winter"), ad("P3", "Outlet")])
+  expect choose(["Winter", "Summer", "Winter"], ledger) == :only(Set.of(["Summer", "Winter"]))
+  expect choose([], ledger) == :all
 }
 
 test "a name has to be a placement's campaign, exactly" {
   name: Text = each("summer", "Summer ", "Sum", "", "P1")
-  expect choose(["Summer", name], [ad("P1", "Summer")]) fails UnknownCampaigns { names: [name] }
+  expect choose(["Summer", name], ledger_of([ad("P1", "Summer")])) fails UnknownCampaigns {
+    names: [name],
+  }
 }
 
 test "each unknown name is reported once, in sorted order" {
-  expect choose(["b", "a", "b"], []) fails UnknownCampaigns { names: ["a", "b"] }
+  expect choose(["b", "a", "b"], ledger_of([])) fails UnknownCampaigns { names: ["a", "b"] }
 }
 
 test "an excerpt has its own placements, and names only those in a request that's shared" {
-  ledger = clear(Catalog([license(1, 10, 100)]), [
+  ledger = ledger_of([
     ad("P1", "Winter"),
     ad("P2", "Summer"),
     ad("P3", "Winter"),
@@ -37,4 +42,5 @@ test "an excerpt has its own placements, and names only those in a request that'
   shown = excerpt(ledger, asked, :only(Set.of(["Summer"])))
   expect shown.outcomes.map(outcome => outcome.placement.id) == ["P2", "P5"]
   expect shown.extensions == [Extension { ..asked[0], placements: ["P2", "P5"] }]
+  expect shown.has_picture("beach") and not shown.has_picture("sledge")
 }

@@ -1,36 +1,6 @@
 // Worked cases with groups, which run the real main on a simulated machine.
-import server/scenarios { CommandResult, run_command, write_file }
-import ./main
-
-// The rows of each file. With no groups, the option is left out.
-data Files { groups: Text? = none, licenses: Text, placements: Text, layouts: Text }
-
-fn Files.expect_result(self, expected: CommandResult) {
-  scenarios.run(main.main, autostart: false, () => {
-    write_file("licenses.csv", "license,picture,countries,media,from,to,copies\n{@licenses}")
-    write_file("layouts.csv", "layout,pictures,layouts\n{@layouts}")
-    write_file(
-      "placements.csv",
-      "placement,campaign,layout,country,medium,from,to,copies\n{@placements}",
-    )
-
-    var option = ""
-    if @groups is some(rows) {
-      write_file("groups.csv", "group,kind,members\n{rows}")
-      option = "--groups groups.csv "
-    }
-
-    expect run_command("{option}licenses.csv placements.csv layouts.csv") == expected
-  })
-}
-
-fn Files.expect_report(self, exit_code: u8, report: Str) {
-  @expect_result(CommandResult { exit_code, stdout: "{report}\n" })
-}
-
-fn Files.expect_mistake(self, message: Str) {
-  @expect_result(CommandResult { exit_code: 2, stderr: "clearance: {message}\n" })
-}
+import server/scenarios
+import ./worked { Files }
 
 test "licenses and ads name groups, in any case and to any depth" with scenarios {
   files = Files {

@@ -1,9 +1,10 @@
-// clearance [--groups FILE] LICENSES PLACEMENTS LAYOUTS
+// clearance [--groups FILE] [--campaign NAME]... LICENSES PLACEMENTS LAYOUTS
 //
 // Reads the files and prints the report. No other module touches the outside world.
 import cli
 import io
 import system
+import ./campaigns { are_cleared, choose }
 import ./clearance { clear }
 import ./groups { GroupsByKind }
 import ./input { read_groups, read_layouts, read_licenses, read_placements }
@@ -13,17 +14,19 @@ import ./sheet { InputError }
 
 // Matches advertising placements to picture licenses. Exits with 1 if any isn't cleared.
 data Options {
-  licenses: cli.File,    // CSV: license, picture, countries, media, from, to, copies
-  placements: cli.File,  // CSV: placement, campaign, layout, country, medium, from, to, copies
-  layouts: cli.File,     // CSV: layout, pictures, layouts
-  groups: cli.File?,     // CSV: group, kind, members
+  licenses: cli.File,     // CSV: license, picture, countries, media, from, to, copies
+  placements: cli.File,   // CSV: placement, campaign, layout, country, medium, from, to, copies
+  layouts: cli.File,      // CSV: layout, pictures, layouts
+  groups: cli.File?,      // CSV: group, kind, members
+  campaigns: List<Text>,  // report only on this campaign; repeat it for several
 }
 
 Options is cli.Cli {
   licenses as "LICENSES",
   placements as "PLACEMENTS",
   layouts as "LAYOUTS",
-  groups as "--groups FILE"
+  groups as "--groups FILE",
+  campaigns as "--campaign NAME"
 }
 
 type BadFile { message: Text }
@@ -50,9 +53,14 @@ fn main() -> u8 {
     return io.report(2, "clearance: {system.unquoted_line(bad.message)}")
   }
 
-  io.write_stdout(report(ledger)) catch e {
+  chosen = choose(options.campaigns, ledger) catch unknown {
+    names = unknown.names.map(name => "\"{name}\"").join(" or ")
+    return io.report(2, "clearance: no placement has the campaign {system.unquoted_line(names)}")
+  }
+
+  io.write_stdout(report(ledger, chosen)) catch e {
     return io.report(3, "clearance: the report is incomplete: {e}")
   }
 
-  if ledger.outcomes.all(outcome => outcome.is_cleared()) { 0 } else { 1 }
+  if are_cleared(ledger, chosen) { 0 } else { 1 }
 }

@@ -1,8 +1,9 @@
 // Writes the result as tables for people to read.
 import time { Date }
 import unicode
+import ./campaigns { Chosen, Excerpt, excerpt }
+import ./catalog { Catalog }
 import ./division { Use }
-import ./extensions { Extension }
 import ./ledger { Entry, Ledger }
 import ./requests { requests_for }
 import ./splitting { is_permitted_if_split }
@@ -28,14 +29,14 @@ fn dates(period: Period) -> Text {
   if period.days() == 1 { "{first}" } else { "{first} to {Date.from_day_number(period.last)}" }
 }
 
-fn summary(ledger: Ledger) -> Text {
-  cleared = ledger.outcomes.count(outcome => outcome.is_cleared())
-  "Cleared: {cleared.with_commas()} of {ledger.outcomes.size.with_noun("placement", "placements")}\n"
+fn summary(shown: Excerpt) -> Text {
+  cleared = shown.outcomes.count(outcome => outcome.is_cleared())
+  "Cleared: {cleared.with_commas()} of {shown.outcomes.size.with_noun("placement", "placements")}\n"
 }
 
-fn placements(ledger: Ledger) -> Text {
+fn placements(shown: Excerpt) -> Text {
   var rows = List<List<Text>>()
-  for outcome in ledger.outcomes {
+  for outcome in shown.outcomes {
     placement = outcome.placement
     status = if outcome.is_cleared() { "cleared" } else { "NOT CLEARED" }
     rows.push([placement.id, placement.campaign, placement.layout, status])
@@ -60,26 +61,26 @@ fn use_cells(placement_id: Text, use: Use, copies: Int) -> List<Text> {
   ]
 }
 
-fn why_uncovered(ledger: Ledger, entry: Entry) -> Text {
-  if ledger.catalog.for_picture(entry.use.picture.id).is_empty() { return "no license" }
+fn why_uncovered(catalog: Catalog, entry: Entry) -> Text {
+  if catalog.for_picture(entry.use.picture.id).is_empty() { return "no license" }
   if entry.use.licenses.is_empty() {
-    if is_permitted_if_split(ledger.catalog, entry.use.picture.id, entry.use.run) {
+    if is_permitted_if_split(catalog, entry.use.picture.id, entry.use.run) {
       return "split the row: no one license permits it all"
     }
 
     return "outside each license's terms"
   }
 
-  "used up: {entry.use.licenses.map(at => ledger.catalog.licenses[at].id).join(", ")}"
+  "used up: {entry.use.licenses.map(at => catalog.licenses[at].id).join(", ")}"
 }
 
-fn uncovered(ledger: Ledger) -> Text {
+fn uncovered(catalog: Catalog, shown: Excerpt) -> Text {
   var rows = List<List<Text>>()
-  for outcome in ledger.outcomes {
+  for outcome in shown.outcomes {
     for entry in outcome.entries {
       if entry.is_covered() { continue }
       cells = use_cells(outcome.placement.id, entry.use, entry.missing_copies())
-      rows.push(cells + [why_uncovered(ledger, entry)])
+      rows.push(cells + [why_uncovered(catalog, entry)])
     }
   }
 
@@ -121,12 +122,12 @@ fn describe_changes(held: License, wanted: License) -> Text {
   changes.join("; ")
 }
 
-fn requests(ledger: Ledger, extensions: [Extension]) -> Text {
+fn requests(catalog: Catalog, shown: Excerpt) -> Text {
   var rows = List<List<Text>>()
-  for extension in extensions {
+  for extension in shown.extensions {
     wanted = extension.wanted
     (license, ask) = if extension.replaces is some(at) {
-      (wanted.id, describe_changes(ledger.catalog.licenses[at], wanted))
+      (wanted.id, describe_changes(catalog.licenses[at], wanted))
     } else {
       (Text("(new)"), describe_new(wanted))
     }
@@ -137,13 +138,13 @@ fn requests(ledger: Ledger, extensions: [Extension]) -> Text {
   section("EXTENSIONS TO REQUEST", ["license", "picture", "ask for", "placements"], rows)
 }
 
-fn assignments(ledger: Ledger) -> Text {
+fn assignments(catalog: Catalog, shown: Excerpt) -> Text {
   var rows = List<List<Text>>()
-  for outcome in ledger.outcomes {
+  for outcome in shown.outcomes {
     for entry in outcome.entries {
       for grant in entry.grants {
         cells = use_cells(outcome.placement.id, entry.use, grant.copies)
-        rows.push(cells + [ledger.catalog.licenses[grant.license].id])
+        rows.push(cells + [catalog.licenses[grant.license].id])
       }
     }
   }
@@ -151,7 +152,8 @@ fn assignments(ledger: Ledger) -> Text {
   section("ASSIGNMENTS", use_headings + ["license"], rows)
 }
 
-fn never_needed(ledger: Ledger, to_keep: Set<Size>) -> Text {
+// Whether a license is needed, and why not, depends on the whole agency's uses.
+fn never_needed(ledger: Ledger, shown: Excerpt, to_keep: Set<Size>) -> Text {
   var placed_pictures = Set<Text>(), usable_licenses = Set<Size>()
   for outcome in ledger.outcomes {
     for entry in outcome.entries {
@@ -163,6 +165,8 @@ fn never_needed(ledger: Ledger, to_keep: Set<Size>) -> Text {
   var rows = List<List<Text>>()
   for at in ledger.unneeded_licenses() {
     license = ledger.catalog.licenses[at]
+    if not shown.has_picture(license.picture) { continue }
+
     why = if usable_licenses.has(at) {
       "other licenses cover its uses"
     } else if placed_pictures.has(license.picture) {
@@ -178,10 +182,10 @@ fn never_needed(ledger: Ledger, to_keep: Set<Size>) -> Text {
   section("LICENSES NEVER NEEDED", ["license", "picture", "why"], rows)
 }
 
-// For each license, the copies that each campaign has from it.
-fn campaign_shares(ledger: Ledger) -> List<Map<Text, Int>> {
-  var shares = List.filled(ledger.catalog.licenses.size, Map<Text, Int>())
-  for outcome in ledger.outcomes {
+// For each license, the copies that each campaign in the report has from it.
+fn campaign_shares(catalog: Catalog, shown: Excerpt) -> List<Map<Text, Int>> {
+  var shares = List.filled(catalog.licenses.size, Map<Text, Int>())
+  for outcome in shown.outcomes {
     for entry in outcome.entries {
       for grant in entry.grants {
         shares[grant.license].get_or_insert(outcome.placement.campaign, 0) += grant.copies
@@ -192,8 +196,9 @@ fn campaign_shares(ledger: Ledger) -> List<Map<Text, Int>> {
   shares
 }
 
-fn print_runs(ledger: Ledger) -> Text {
-  shares = campaign_shares(ledger)
+// The copies used are the whole agency's, so that those left really are there to use.
+fn print_runs(ledger: Ledger, shown: Excerpt) -> Text {
+  shares = campaign_shares(ledger.catalog, shown)
   var rows = List<List<Text>>()
   for at, license in ledger.catalog.licenses {
     limit = license.limit else continue
@@ -213,15 +218,17 @@ fn print_runs(ledger: Ledger) -> Text {
   section("PRINT RUNS", ["license", "picture", "allowed", "used", "left", "campaigns"], rows)
 }
 
-pub fn report(ledger: Ledger) -> Text {
+// It may go to a client, so take every campaign's name and placement's id from `shown`.
+pub fn report(ledger: Ledger, chosen: Chosen = :all) -> Text {
   asked = requests_for(ledger)
+  shown = excerpt(ledger, asked.extensions, chosen)
   [
-    summary(ledger),
-    placements(ledger),
-    uncovered(ledger),
-    requests(ledger, asked.extensions),
-    never_needed(ledger, asked.to_keep),
-    print_runs(ledger),
-    assignments(ledger),
+    summary(shown),
+    placements(shown),
+    uncovered(ledger.catalog, shown),
+    requests(ledger.catalog, shown),
+    never_needed(ledger, shown, asked.to_keep),
+    print_runs(ledger, shown),
+    assignments(ledger.catalog, shown),
   ].join("")
 }
