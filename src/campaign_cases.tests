@@ -205,3 +205,86 @@ test "a mistake in another campaign's row stops the run" with scenarios {
   files.placements = files.placements.replace("outdoor,2027-12-01", "outdoor,2027-11-31")
   files.expect_mistake("placements.csv:4: \"2027-11-31\" isn't a date such as 2027-03-31")
 }
+
+test "another campaign's copies and requests count, but it isn't named" with scenarios {
+  files = Files {
+    licenses: """
+      L1,beach,DE,print,any,any,100
+      L2,beach,FR,web,any,any,unlimited
+      """,
+    placements: """
+      W1,Winter,ad,DE,print,2027-03-01,2027-03-01,70
+      S1,Summer,ad,DE,print,2027-06-01,2027-06-01,50
+      W2,Winter,ad,DE,print,2027-12-01,2027-12-01,5
+      W3,Winter,ad,AT,print,2027-12-01,2027-12-01,8
+      W4,Winter,ad,FR,tv,2027-12-01,2027-12-01,9
+      """,
+    layouts: "ad,beach,",
+    options: "--campaign Summer",
+  }
+
+  report = """
+    Cleared: 0 of 1 placement
+
+    PLACEMENTS
+    placement  campaign  layout  status
+    S1         Summer    ad      NOT CLEARED
+
+    UNCOVERED USES
+    placement  picture  found in  country  medium  dates       copies  why
+    S1         beach    ad        DE       print   2027-06-01      25  used up: L1
+
+    EXTENSIONS TO REQUEST
+    license  picture  ask for                           placements
+    L1       beach    add countries AT; 33 more copies  S1
+
+    LICENSES NEVER NEEDED
+    license  picture  why
+    L2       beach    no use is within its terms, but keep it for another campaign's extension
+
+    PRINT RUNS
+    license  picture  allowed  used  left  campaigns
+    L1       beach        100   100     0  Summer 25
+
+    ASSIGNMENTS
+    placement  picture  found in  country  medium  dates       copies  license
+    S1         beach    ad        DE       print   2027-06-01      25  L1
+    """
+  files.expect_report(1, report)
+}
+
+test "a license is kept if another campaign's request counts on its copies" with scenarios {
+  files = Files {
+    licenses: """
+      L1,beach,DE;AT,print,any,any,100
+      L2,beach,DE,print,any,any,100
+      """,
+    placements: """
+      S1,Summer,ad,DE,print,2027-06-01,2027-06-01,100
+      W1,Winter,ad,AT,web,2027-12-01,2027-12-01,40
+      """,
+    layouts: "ad,beach,",
+    options: "--campaign Summer",
+  }
+
+  report = """
+    Cleared: 1 of 1 placement
+
+    PLACEMENTS
+    placement  campaign  layout  status
+    S1         Summer    ad      cleared
+
+    LICENSES NEVER NEEDED
+    license  picture  why
+    L2       beach    other licenses cover its uses, but keep it for another campaign's extension
+
+    PRINT RUNS
+    license  picture  allowed  used  left  campaigns
+    L1       beach        100   100     0  Summer 100
+
+    ASSIGNMENTS
+    placement  picture  found in  country  medium  dates       copies  license
+    S1         beach    ad        DE       print   2027-06-01     100  L1
+    """
+  files.expect_report(0, report)
+}

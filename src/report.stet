@@ -5,7 +5,7 @@ import ./campaigns { Chosen, Excerpt, excerpt }
 import ./catalog { Catalog }
 import ./division { Use }
 import ./ledger { Entry, Ledger }
-import ./requests { requests_for }
+import ./requests { Requests, requests_for }
 import ./splitting { is_permitted_if_split }
 import ./terms { License, Period }
 
@@ -152,8 +152,23 @@ fn assignments(catalog: Catalog, shown: Excerpt) -> Text {
   section("ASSIGNMENTS", use_headings + ["license"], rows)
 }
 
+// Returns the licenses to keep for a request that's shown. That's a license's own request if it has
+// one, and otherwise any for its picture.
+fn kept_for_shown(catalog: Catalog, asked: Requests, shown: Excerpt) -> Set<Size> {
+  extended = Set.of(asked.extensions.filter_map(extension => extension.replaces))
+  extended_here = Set.of(shown.extensions.filter_map(extension => extension.replaces))
+  pictures = Set.of(shown.extensions.map(extension => extension.wanted.picture))
+  asked.to_keep.filter(at => {
+    if extended.has(at) {
+      extended_here.has(at)
+    } else {
+      pictures.has(catalog.licenses[at].picture)
+    }
+  })
+}
+
 // Whether a license is needed, and why not, depends on the whole agency's uses.
-fn never_needed(ledger: Ledger, shown: Excerpt, to_keep: Set<Size>) -> Text {
+fn never_needed(ledger: Ledger, asked: Requests, shown: Excerpt) -> Text {
   var placed_pictures = Set<Text>(), usable_licenses = Set<Size>()
   for outcome in ledger.outcomes {
     for entry in outcome.entries {
@@ -162,6 +177,7 @@ fn never_needed(ledger: Ledger, shown: Excerpt, to_keep: Set<Size>) -> Text {
     }
   }
 
+  kept_here = kept_for_shown(ledger.catalog, asked, shown)
   var rows = List<List<Text>>()
   for at in ledger.unneeded_licenses() {
     license = ledger.catalog.licenses[at]
@@ -175,7 +191,14 @@ fn never_needed(ledger: Ledger, shown: Excerpt, to_keep: Set<Size>) -> Text {
       "its picture is in no placement"
     }
 
-    advice = if to_keep.has(at) { ", but keep it for the extension above" } else { "" }
+    advice = if kept_here.has(at) {
+      ", but keep it for the extension above"
+    } else if asked.to_keep.has(at) {
+      ", but keep it for another campaign's extension"
+    } else {
+      ""
+    }
+
     rows.push([license.id, license.picture, "{why}{advice}"])
   }
 
@@ -227,7 +250,7 @@ pub fn report(ledger: Ledger, chosen: Chosen = :all) -> Text {
     placements(shown),
     uncovered(ledger.catalog, shown),
     requests(ledger.catalog, shown),
-    never_needed(ledger, shown, asked.to_keep),
+    never_needed(ledger, asked, shown),
     print_runs(ledger, shown),
     assignments(ledger.catalog, shown),
   ].join("")
