@@ -114,10 +114,10 @@ fn crowded_agency(edit rng: random.Rng) -> Agency {
     limit: if rng.below(12) == 0 { none } else { some(3 + rng.below(10)) },
   })
 
-  ads = List.filled_by(4 + rng.below(5), _ => {
+  ads = List.filled_by(4 + rng.below(5), at => {
     medium = max(0, rng.below(5) - 2)
     booking = Booking { ..random_booking(edit rng), country: rng.below(3), medium }
-    Ad { campaign: 0, layout: 0, bookings: [booking] }
+    Ad { campaign: at % 3, layout: 0, bookings: [booking] }
   })
 
   Agency { licenses, ads, contents: [Contents { layout: 0, pictures: [0], layouts: [] }] }

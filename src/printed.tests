@@ -3,6 +3,8 @@ import ./agencies {
   Ad, Agency, Booking, Bought, Need, countries, date_cell, everywhere, for_agencies, has_bit, media,
   members, singles,
 }
+import ./campaigns { Chosen, are_cleared }
+import ./ledger { Ledger }
 import ./report { report }
 
 // A row of a section, with each cell under its heading.
@@ -669,4 +671,139 @@ test "the random agencies have each thing that groups bring" {
   }
 
   expect met.size == 6
+}
+
+// `set` has a bit for each campaign that's chosen, and `text` is the report for those.
+data Client { agency: Agency, set: Int, text: Text, is_cleared: Bool }
+
+fn Client.has_ad(self, at: Int) -> Bool { has_bit(@set, @agency.ads[at].campaign) }
+
+// Returns a client for each set of the agency's three campaigns, but for the empty one.
+fn clients_of(agency: Agency, ledger: Ledger) -> List<Client> {
+  [1, 2, 3, 4, 5, 6, 7].map(set => {
+    chosen = Chosen.only(Set.of(names_in(set).map(campaign => "C{campaign}")))
+    Client { agency, set, text: report(ledger, chosen), is_cleared: are_cleared(ledger, chosen) }
+  })
+}
+
+fn with_cell(take line: Line, heading: Text, cell: Text) -> Line {
+  line[heading] = cell
+  line
+}
+
+fn Client.cut_requests(self, whole: Str) -> List<Line> {
+  section(whole, "EXTENSIONS TO REQUEST").filter_map(line => {
+    own = placements_of(line).filter(at => @has_ad(at))
+    if own.is_empty() { return none }
+    with_cell(line, "placements", own.map(at => "P{at}").join(", "))
+  })
+}
+
+fn Client.cut_never_needed(self, whole: Str) -> List<Line> {
+  own_ads = @agency.ads.filter(ad => has_bit(@set, ad.campaign))
+  (requests, shown) = (section(whole, "EXTENSIONS TO REQUEST"), @cut_requests(whole))
+  section(whole, "LICENSES NEVER NEEDED").filter_map(line => {
+    if not own_ads.any(ad => @agency.shows(ad.layout, number(line["picture"]))) { return none }
+
+    is_extended = requests.any(request => request["license"] == line["license"])
+    column: Text = if is_extended { "license" } else { "picture" }
+    if shown.any(request => request[column] == line[column]) { return line }
+    with_cell(
+      line,
+      "why",
+      line["why"].replace("the extension above", "another campaign's extension"),
+    )
+  })
+}
+
+fn Client.cut_print_runs(self, whole: Str) -> List<Line> {
+  section(whole, "PRINT RUNS").filter_map(line => {
+    own = line["campaigns"].split_text("; ")
+      .filter(share => has_bit(@set, number(share.cut(' ').0)))
+    if own.is_empty() { return none }
+    with_cell(line, "campaigns", own.join("; "))
+  })
+}
+
+test "a campaign's report is what one would cut out of the agency's by hand" (seed: u64) {
+  for_agencies(seed, (agency, ledger) => {
+    whole = report(ledger)
+    for client in clients_of(agency, ledger) {
+      for title in ["PLACEMENTS", "UNCOVERED USES", "ASSIGNMENTS"] {
+        expect section(client.text, title)
+          == section(whole, title).filter(line => client.has_ad(number(line["placement"])))
+      }
+
+      expect section(client.text, "EXTENSIONS TO REQUEST") == client.cut_requests(whole)
+      expect section(client.text, "LICENSES NEVER NEEDED") == client.cut_never_needed(whole)
+      expect section(client.text, "PRINT RUNS") == client.cut_print_runs(whole)
+
+      lines = section(client.text, "PLACEMENTS")
+      cleared = lines.count(line => line["status"] == "cleared")
+      expect client.text.starts_with("Cleared: {cleared} of {lines.size} placement")
+      expect client.is_cleared == (cleared == lines.size)
+    }
+  })
+}
+
+test "a campaign's report never names another campaign, or any of its placements" (seed: u64) {
+  for_agencies(seed, (agency, ledger) => {
+    for client in clients_of(agency, ledger) {
+      for at, ad in agency.ads {
+        expect client.text.contains("P{at}") == client.has_ad(at)
+        expect client.text.contains("C{ad.campaign}") == client.has_ad(at)
+      }
+    }
+  })
+}
+
+test "acting on a campaign's report clears it, beside all the placements already cleared" (
+  seed: u64,
+) {
+  for_agencies(seed, (agency, ledger) => {
+    for client in clients_of(agency, ledger) {
+      var ads = List<Ad>()
+      for at, ad in agency.ads {
+        if client.has_ad(at) or ledger.outcomes[at].is_cleared() { ads.push(ad) }
+      }
+
+      after = after_acting(agency, client.text, section(client.text, "EXTENSIONS TO REQUEST"))
+      expect is_all_cleared(Agency { ..after, ads })
+    }
+  })
+}
+
+test "the random agencies have each way that a client's rows meet another's" {
+  var met = Set<Text>()
+  for seed in 0..10 {
+    for_agencies(u64(seed), (agency, ledger) => {
+      requests = section(report(ledger), "EXTENSIONS TO REQUEST")
+      for client in clients_of(agency, ledger) {
+        for line in section(client.text, "EXTENSIONS TO REQUEST") {
+          if not requests.has(line) { met.add("a shared request") }
+        }
+
+        assigned = section(client.text, "ASSIGNMENTS")
+        for line in section(client.text, "PRINT RUNS") {
+          own = copies_in(from_license(assigned, number(line["license"])))
+          if own < number(line["used"]) { met.add("a shared print run") }
+          if own == 0 { met.add("no copies drawn") }
+        }
+
+        for line in section(client.text, "LICENSES NEVER NEEDED") {
+          if not line["why"].contains("another campaign's") { continue }
+          is_extended = requests.any(request => request["license"] == line["license"])
+          met.add(if is_extended { "kept to be extended" } else { "kept for its copies" })
+        }
+      }
+    })
+  }
+
+  expect met.keys().sorted() == [
+    "a shared print run",
+    "a shared request",
+    "kept for its copies",
+    "kept to be extended",
+    "no copies drawn",
+  ]
 }
