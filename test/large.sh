@@ -34,6 +34,16 @@ awk -v header=$placement_header 'BEGIN {
 }' > placements
 expect_summary 1 'Cleared: 80,000 of 100,000 placements'
 
+# Every picture is in a placement, so choosing all 50 campaigns gives the same report.
+mv out whole
+expect_summary 1 'Cleared: 80,000 of 100,000 placements' $(seq -f '--campaign C%g' 0 49)
+cmp out whole
+
+# Only campaign C7's placements end in 07 or 57.
+expect_summary 1 'Cleared: 1,600 of 2,000 placements' --campaign C7
+[ "$(grep -oE '\<C[0-9]+' out | sort -u)" = C7 ]
+[ "$(grep -oE '\<P[0-9]+' out | grep -cvE '^P(7|[0-9]*[05]7)$')" = 0 ]
+
 # The one picture is 100,000 layouts deep, and there are 2^100,000 ways to reach it.
 printf '%s\nL,deep,any,any,any,any,1\n' $license_header > licenses
 awk 'BEGIN {
