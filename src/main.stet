@@ -18,7 +18,7 @@ data Options {
   placements: cli.File,   // CSV: placement, campaign, layout, country, medium, from, to, copies
   layouts: cli.File,      // CSV: layout, pictures, layouts
   groups: cli.File?,      // CSV: group, kind, members
-  campaigns: List<Text>,  // report only on this campaign; repeat it for several
+  campaigns: List<Text>,  // report only on this campaign
 }
 
 Options is cli.Cli {
