@@ -17,6 +17,14 @@ pub data UnknownCampaigns { names: List<Text> }
 
 // With no names, the report is for the whole agency.
 pub fn choose(names: [Text], ledger: Ledger) -> Chosen {
+  claim succeeds == every name in names {
+    any outcome in ledger.outcomes { outcome.placement.campaign == name }
+  }
+
+  claim if succeeds {
+    every name: Text { result.has(name) == (names.is_empty() or names.has(name)) }
+  }
+
   if names.is_empty() { return :all }
 
   chosen = Set.of(names)
@@ -40,8 +48,33 @@ pub data Excerpt {
 
 pub fn Excerpt.has_picture(self, picture: Text) -> Bool { @pictures?.has(picture) else true }
 
+spec fn asks_the_same(one: Extension, other: Extension) -> Bool {
+  one.replaces == other.replaces and identical(one.wanted, other.wanted)
+}
+
 pub fn excerpt(ledger: Ledger, extensions: [Extension], chosen: Chosen) -> Excerpt {
   from ledger
+  claim result.outcomes == ledger.outcomes.filter(outcome => chosen.has(outcome.placement.campaign))
+
+  // No request names a placement that isn't one of those.
+  claim if chosen is not :all {
+    every extension in result.extensions {
+      every id in extension.placements {
+        any outcome in result.outcomes { outcome.placement.id == id }
+      }
+    }
+  }
+
+  // None of them loses a request, and no request asks for less than it did.
+  claim every outcome in result.outcomes {
+    every extension in extensions {
+      if extension.placements.has(outcome.placement.id) {
+        any kept in result.extensions {
+          kept.placements.has(outcome.placement.id) and asks_the_same(kept, extension)
+        }
+      }
+    }
+  }
 
   var outcomes = List<read Outcome>()
   for outcome in ledger.outcomes {
@@ -58,6 +91,10 @@ pub fn excerpt(ledger: Ledger, extensions: [Extension], chosen: Chosen) -> Excer
 // Returns the extensions that name any of these placements. Each asks for all that it did, but
 // names no other placement.
 fn naming_only(extensions: [Extension], ids: Set<Text>) -> List<Extension> {
+  claim every extension in result {
+    every id in extension.placements { ids.has(id) }
+  }
+
   extensions
     .map(each => Extension { ..each, placements: each.placements.filter(id => ids.has(id)) })
     .filter(each => not each.placements.is_empty())
