@@ -15,6 +15,24 @@ written.
 A request asks only for the copies that we'd still lack after moving covered copies to other licenses
 that we hold. If that counts on a license that was never needed, the report says to keep it.
 
+## A report for one client
+`--campaign NAME` prints the report for just that campaign. Repeat it for a client with several.
+
+    tmp/clearance --campaign Summer example/licenses.csv example/placements.csv example/layouts.csv
+
+The report names no other campaign, nor any of their placements. Its first line and the exit code
+count only the chosen ones' placements. A name has to match the placements file's exactly, including
+its case, and one that no placement has is a mistake.
+
+Give it the whole agency's files, since the campaigns share the licenses. Its figures are the agency's
+too, so **the client can see what others add to a license that they share:**
+- A print run's `used` and `left` count every campaign, though only the chosen ones' copies are listed.
+- A request that's also for another campaign is shown whole, with all its countries, media, dates and
+  copies.
+- A license that was never needed may say to keep it for another campaign's extension.
+
+The ids of licenses, pictures and layouts are printed as they are, even if they hold a client's name.
+
 ## The files
 All are UTF-8 CSV with a header. Dates are written as 2027-03-31, and both `from` and `to` are
 included. A list has semicolons between its names.
@@ -96,6 +114,10 @@ don't show that the program never stops with a panic.
   days. No extension takes a right or a copy away from its license. That the extensions have enough
   copies between them is only tested. With groups, so are the names that are printed for them.
 - Making room on a license changes nothing in its request but the copies, and never raises those.
+- `--campaign` refuses just the names that no placement has. It picks exactly the chosen campaigns'
+  placements, in order, with the results that they have in the whole agency. Each keeps all its
+  requests, which ask for the same as before and name no other placement. That the printed report
+  takes its names only from those is only tested.
 
 **Checked on every run,** by a check that's proved to enforce them. If the search ever broke one,
 the program would stop with no report:
@@ -118,6 +140,8 @@ the program would stop with no report:
 - Writing out the single names that each license permits changes nothing in the report.
 - Making room: no request could do with one copy fewer unless another asked for more, the earlier
   license gets the room first, and just the right licenses are marked "keep it".
+- A report for chosen campaigns has just the right rows of the agency's, and its text names no other
+  campaign or placement. Acting on it clears those campaigns, beside the placements already cleared.
 
 Reading cells into rows, and passing what was read from one step to the next, are only tested too, by
 those agencies and by examples. Which files are refused is tested by examples.
