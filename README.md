@@ -91,64 +91,69 @@ or medium its own row then, with its own copies.
 [NOTES.md](NOTES.md) has the finer rules, and the open questions.
 
 ## How sure it is
-The proofs start from the rows that were read, and end at the values that the report prints. They
-don't show that the program never stops with a panic.
+The proofs cover the steps between reading the files and printing the report. **Reading, printing, the
+exit code, and passing one step's results to the next are only tested.** Nor do the proofs show that
+the program never crashes.
+
+Below, a *use* is one picture in one row of a placement, for some or all of that row's days.
 
 **Proved:**
 - A layout holds just what its rows list, all of them together.
 - Each placement is given exactly its layout's pictures, however deep they are: none is missed,
   none is added, and none is there twice. The layout that one is "found in" is that layout or inside
   it, and does list the picture.
-- A license with groups or exceptions has a country, a medium or a group exactly when each single name
-  in that, however deep, is in its first list and isn't excepted. Splitting a cell into those lists,
-  what `any except` starts from, and that every name in the groups file is known, are only tested.
-- Dividing a placement keeps each day and each copy exactly once, for each picture in each of its
-  rows. A part keeps its row's country and medium, and has its own days' share of the copies, which
-  is less than one copy away from an even spread.
-- Coverage never changes within a part, and division finds every license that allows it.
-- A placement is cleared exactly when all of its parts are fully granted. Each picture then has, in
-  each row and for each part, that part's own copies, from licenses that each allow it in that
-  country and medium on all of those days. One country's copies can't count under another's license.
-- A license is called never needed exactly when nothing is assigned to it.
-- Every uncovered use has an extension that names its placement and permits its country, medium and
-  days. No extension takes a right or a copy away from its license. That the extensions have enough
-  copies between them is only tested. With groups, so are the names that are printed for them.
-- Making room on a license changes nothing in its request but the copies, and never raises those.
+- A license with groups or exceptions permits a country or a medium exactly when it's listed, however
+  deep in a group, and isn't excepted. It permits a group exactly when it permits all the members.
+  What `any except` starts from, and that every name in the groups file is recognized, are only tested.
+- Dividing a row into uses keeps each day and each copy exactly once, for each picture. A use keeps its
+  row's country and medium, and has its own days' share of the copies, which is less than one copy
+  away from an even spread.
+- The same licenses permit a use on each of its days, and all of them are found.
+- A placement is cleared exactly when each of its uses has a license, and all its copies are assigned.
+- A license counts as never needed exactly when nothing in the whole agency is assigned to it.
+- Every uncovered use has a request that names its placement, and that would permit its country, medium
+  and days. No request takes a right or a copy away from its license. Working out the "ask for" column
+  from that, and that it asks for enough copies, are only tested.
+- Moving covered copies to other licenses can lower the copies in a request. It never raises them, and
+  changes nothing else in the request.
 - `--campaign` refuses just the names that no placement has. It picks exactly the chosen campaigns'
   placements, in order, with the results that they have in the whole agency. Each keeps all its
-  requests, which ask for the same as before and name no other placement. That the printed report
-  takes its names only from those is only tested.
+  requests, which ask for the same as before and name no other placement. That the rest of the report
+  names no other campaign or placement is only tested.
 
-**Checked on every run,** by a check that's proved to enforce them. If the search ever broke one,
-the program would stop with no report:
+**Checked on every run,** by a check that's proved to enforce them. If sharing out the copies ever
+broke one, the program would stop with no report:
 - No license covers more copies than it allows. A copy counts once, on the day that it goes out,
   however long it then stays up.
-- Each license that a use is assigned to permits that use by itself, so terms are never mixed. For a
-  group, it has every country or medium in it.
+- Each license that a use is assigned to permits that use by itself: its picture, country, medium and
+  days. So terms are never mixed, and one country's copies can't count under another's license.
 
 **Only tested,** against a slow model on small random agencies, with and without groups:
-- The search: a placement that fits is cleared, no more copies are uncovered than have to be, and the
-  licenses never needed are all that can be given up, with no coverage lost. A print run isn't spent
-  where an unlimited license that's kept would do.
-- The report, which is read back from its text. It shows every day and copy as assigned or uncovered,
-  divides only where coverage changes, and gives the right totals and reasons. The exit code agrees
-  with it.
-- The extensions, as they're printed. Getting them all clears every placement, even if we give up the
-  licenses never needed that aren't marked "keep it". Those that name a placement are enough for it,
-  and they ask for nothing that no uncovered use calls for. Each is for the nearest license, and names
-  just the groups, countries and media that it lacks.
+- Sharing out the copies. A placement that fits beside the cleared ones above it is cleared, and no
+  more copies are uncovered than have to be. The licenses never needed can all be given up with no
+  coverage lost, and no other could go too. A print run isn't spent where an unlimited license that's
+  kept would do.
+- The printed report shows every day and copy as assigned or uncovered, divides a row only where
+  coverage changes, and gives the right totals and reasons. The exit code agrees with it.
+- Getting all the agency's requests clears every placement, even if we give up the licenses never
+  needed that aren't marked "keep it". Each request is for the nearest license, and names just the
+  groups, countries and media that it lacks. None asks for what no uncovered use calls for.
+- The requests that name a placement, or that are in a campaign's report, are enough for those ads and
+  the ones already cleared. But **getting only some of the agency's requests may not clear them.** On
+  the next run, an earlier placement that wasn't cleared may take the new copies, and even those of a
+  placement that was cleared before.
+- No request could ask for one copy fewer unless another asked for more. Where either of two could be
+  lowered, it's the one for the earlier license. Just the right licenses are marked "keep it".
 - Writing out the single names that each license permits changes nothing in the report.
-- Making room: no request could do with one copy fewer unless another asked for more, the earlier
-  license gets the room first, and just the right licenses are marked "keep it".
-- A report for chosen campaigns has just the right rows of the agency's, and its text names no other
-  campaign or placement. Acting on it clears those campaigns, beside the placements already cleared.
+- A report for chosen campaigns has just the right rows of the agency's.
 
-Reading cells into rows, and passing what was read from one step to the next, are only tested too, by
-those agencies and by examples. Which files are refused is tested by examples.
+Which files are refused is tested by examples.
 
+## How fast it is
 100,000 placements of 5,000 pictures take under 2 seconds. It's slower when many overlapping
-licenses for one picture run out. For 100,000 placements of that picture, 10 such licenses take
-under a second, 30 take 4 seconds, and 100 take 40.
+licenses for one picture run out. For 100,000 placements of that picture, 10 such licenses take a
+second or two, 30 take 4 seconds, and 100 take 40. If they differ in many countries and media, 30 can
+take over 4 minutes, though under a second for 3,000 placements.
 
 With groups of 200 countries, 100,000 placements take about a second. If they all have to be split
 among 200 licenses for one picture, they take 2 seconds, and among 400 they take 3 or 4.
