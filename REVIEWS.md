@@ -1,5 +1,70 @@
 # Reviews
 
+## 2027-01-09, a second review, of commit 4a7b463
+**One bug found.** I looked where the review below didn't, on the built program:
+- 48,000 random agencies with nested layouts, groups, exceptions, placements of several rows, and
+  shuffled columns and separators, against a new model written from NOTES.md. It agreed on "found in",
+  where rows are divided, who gets the leftover copies, every reason (with "split the row"), each
+  request's license, wording and copies after making room, the "keep it" marks and PRINT RUNS, with and
+  without `--campaign`. I left out agencies in which two uses would print alike.
+- One name in two roles, near misses of `except` and of ids, Turkish, Greek and German capitals,
+  invisible characters, rows that start with `#`, odd arguments, and a closed standard output.
+- 3,000 placements of 500 pictures each (3 seconds, 1.6 GB), 5,000 layouts that each reuse the last,
+  200,000 unused licenses, 100,000 pictures with no license, and a license for each of 3,000 ads (about
+  a second each, or less). 300 overlapping licenses for one picture took 22 seconds for 3,000
+  placements, which is the slow case that the owner has accepted.
+
+### Bug: a license for a layout's name is ignored, and the ad is cleared
+The agency bought a composite, and has also listed the picture that's inside it. The composite's license
+has expired, and was for 10 copies in DE. The ad is for 5,000 in FR.
+
+licenses.csv:
+
+    license,picture,countries,media,from,to,copies
+    L1,collage,DE,print,2026-01-01,2026-12-31,10
+    L2,beach,any,any,any,any,unlimited
+
+placements.csv:
+
+    placement,campaign,layout,country,medium,from,to,copies
+    P1,Summer,page,FR,print,2027-05-01,2027-05-01,5000
+
+layouts.csv:
+
+    layout,pictures,layouts
+    collage,beach,
+    page,,collage
+
+**The right answer** is a mistake that names `collage`, with no report and exit code 2. NOTES.md lists
+"a name that's both a picture and a layout" among the mistakes, and `collage` is L1's picture and a
+layout. The program does refuse it if `collage` is in the layouts file's `pictures` column.
+
+**The program** says "Cleared: 1 of 1 placement" and exits with 0. It lists L1 as never needed, because
+"its picture is in no placement", though the same report shows `collage` in P1, under "found in". With
+`--campaign Summer`, L1 isn't mentioned at all. A layout of `none` with a license for its name is
+cleared likewise.
+
+### For the owner to decide
+Each follows the rules as they're written, but could hurt a user. I reproduced them all.
+
+1. **Punctuation beside `except` can license the excepted countries.** With no groups file, a license
+   for `any except: US;CA`, or for `worldwide (except US; CA; MX)`, clears an ad in CA, with exit code
+   0. `except` isn't a word of its own there, so the cell is read as a plain list that has CA. Without
+   the colon it's refused, and so are both with groups of countries. Should they always be refused?
+2. **A slip in a layout's second row drops its pictures.** With the rows `page,beach,` and
+   `Page,family,`, an ad on `page` is cleared with no license for `family`, which the report never
+   mentions. Should ids that differ only in case be a mistake?
+3. **The same slip in a campaign drops an ad from the client's report.** P1 is in `Summer` and cleared,
+   and P2 is in `summer` and isn't. `--campaign Summer` says "Cleared: 1 of 1 placement" and exits with
+   0. So it does for names that look identical, as with two encodings of the é in `Café`. Should the
+   account manager be warned of a near match?
+4. **A group can take over a country's code.** With `North America,country,US;CA` and, for Central
+   America, `CA,country,GT;HN`, a license for North America clears an ad in GT. Declaring each single
+   name, as case 3 of the review below suggests, would catch this too.
+5. **`TÜRKİYE` doesn't match `Türkiye`,** although countries match whatever their case. Only Turkish
+   rules pair İ with i. The ad is refused, and the report asks to "add countries TÜRKİYE" to a license
+   that has it. Should that pair match?
+
 ## 2027-01-09, of commit 329dd58
 **No bug found.** I tried these on the built program:
 - 25,000 random agencies, of up to 25 licenses and 20 placements, with groups and exceptions, against
