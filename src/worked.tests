@@ -11,7 +11,8 @@ pub data Files {
   options: Text = "",
 }
 
-fn Files.expect_result(self, expected: CommandResult) {
+pub fn Files.run(self) -> CommandResult {
+  var result = CommandResult {}
   scenarios.run(main.main, autostart: false, () => {
     write_file("licenses.csv", "license,picture,countries,media,from,to,copies\n{@licenses}")
     write_file("layouts.csv", "layout,pictures,layouts\n{@layouts}")
@@ -26,14 +27,16 @@ fn Files.expect_result(self, expected: CommandResult) {
       option = "--groups groups.csv "
     }
 
-    expect run_command("{@options} {option}licenses.csv placements.csv layouts.csv") == expected
+    result = run_command("{@options} {option}licenses.csv placements.csv layouts.csv")
   })
+
+  result
 }
 
 pub fn Files.expect_report(self, exit_code: u8, report: Str) {
-  @expect_result(CommandResult { exit_code, stdout: "{report}\n" })
+  expect @run() == CommandResult { exit_code, stdout: "{report}\n" }
 }
 
 pub fn Files.expect_mistake(self, message: Str) {
-  @expect_result(CommandResult { exit_code: 2, stderr: "clearance: {message}\n" })
+  expect @run() == CommandResult { exit_code: 2, stderr: "clearance: {message}\n" }
 }
