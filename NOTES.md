@@ -30,6 +30,7 @@
 10. On a license, groups and exceptions are only shorthand. Writing out the single names that it
     permits changes nothing in the report.
 11. A report for chosen campaigns never names another campaign, or any of its placements.
+12. No ad is cleared from files that have a mistake, whatever the order of their rows.
 
 ## Other rules
 - A placement's copies are spread evenly over its days, rounding toward the start.
@@ -98,6 +99,7 @@
 - The first mistake in a file stops the run with no report. That includes a blank cell (but for one
   of a layout's two lists), a repeated license id, a layout that's unknown or contains itself, a name
   that's both a picture and a layout, and a placement whose rows differ in campaign or layout.
+- A license whose picture is a layout's id is a mistake, even if no placement uses that layout.
 - These are mistakes too: an unknown name or kind, a group that contains itself, `any` as a group, a
   member or an exception, and a license that's left with no country or no medium. So is `except` in
   the groups file, twice in a cell, without a list on each side, or with no groups of its kind. As in

@@ -66,6 +66,9 @@ pictures at all, write `none`.
     collage,beach;family,
     summer-page,logo,collage
 
+A license can't be for a layout's id. If a composite has a license of its own, give it another id as a
+picture, and list that in its layout.
+
 **Groups** name regions and sets of media. They're optional, and are read with `--groups FILE`. A
 member may be a group, and a group's rows add up.
 

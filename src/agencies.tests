@@ -299,7 +299,8 @@ pub fn Agency.placements_file(self) -> Text {
 fn Agency.groups(self) -> GroupsByKind { read_groups(@groups_file()) }
 
 pub fn Agency.cleared_with(self, catalog: Catalog) -> Ledger {
-  clear(catalog, read_placements(@placements_file(), read_layouts(@layouts_file()), @groups()))
+  layouts = read_layouts(@layouts_file(), catalog)
+  clear(catalog, read_placements(@placements_file(), layouts, @groups()))
 }
 
 pub fn Agency.cleared(self) -> Ledger { @cleared_with(read_licenses(@licenses_file(), @groups())) }

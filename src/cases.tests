@@ -5,11 +5,12 @@ import ./report { report }
 
 // Takes the rows of two files, whose one layout is "ad". Leaves off the report's last line break.
 fn report_on(licenses: Str, placements: Str) -> Text {
+  catalog = read_licenses("license,picture,countries,media,from,to,copies\n{licenses}")
   ledger = clear(
-    read_licenses("license,picture,countries,media,from,to,copies\n{licenses}"),
+    catalog,
     read_placements(
       "placement,campaign,layout,country,medium,from,to,copies\n{placements}",
-      read_layouts("layout,pictures,layouts\nad,beach,\n"),
+      read_layouts("layout,pictures,layouts\nad,beach,\n", catalog),
     ),
   )
   report(ledger).trim_suffix("\n")

@@ -194,7 +194,7 @@ pub fn read_licenses(text: Str, groups: GroupsByKind = GroupsByKind {}) -> Catal
   Catalog(licenses, groups)
 }
 
-pub fn read_layouts(text: Str) -> Layouts {
+pub fn read_layouts(text: Str, catalog: Catalog) -> Layouts {
   var rows = List<LayoutRow>()
   each_row(text, ["layout", "pictures", "layouts"], row => {
     (pictures, inner) = (row.list("pictures"), row.list("layouts"))
@@ -209,8 +209,15 @@ pub fn read_layouts(text: Str) -> Layouts {
       fail row.error("\"none\" can't be listed with other pictures")
     }
 
+    // Only the pictures inside a layout are cleared, so a license for it would be ignored.
+    name = row.cell("layout")
+    if catalog.for_picture(name).first() is some(at) {
+      license = catalog.licenses[at].id
+      fail row.error("\"{name}\" is both a layout and the picture of license \"{license}\"")
+    }
+
     holds = Layout { pictures: if has_none { [] } else { pictures }, layouts: inner }
-    rows.push(LayoutRow { name: row.cell("layout"), holds })
+    rows.push(LayoutRow { name, holds })
   })
 
   Layouts(rows) catch problem {

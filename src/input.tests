@@ -5,7 +5,7 @@ fn licenses(rows: Str, group_rows: Str = "") -> List<License> {
   ).licenses
 }
 
-fn layouts(rows: Str) -> Layouts { read_layouts("layout,pictures,layouts\n{rows}") }
+fn layouts(rows: Str) -> Layouts { read_layouts("layout,pictures,layouts\n{rows}", Catalog([])) }
 
 fn groups(rows: Str) -> GroupsByKind { read_groups("group,kind,members\n{rows}") }
 

@@ -42,7 +42,7 @@ fn load<T: Owned>(file: cli.File, parse: fn(Str) -> T fails InputError) -> T {
 fn clear_files(options: Options) -> Ledger {
   groups = if options.groups is some(file) { load(file, read_groups) } else { GroupsByKind {} }
   catalog = load(options.licenses, text => read_licenses(text, groups))
-  layouts = load(options.layouts, read_layouts)
+  layouts = load(options.layouts, text => read_layouts(text, catalog))
   placements = load(options.placements, text => read_placements(text, layouts, groups))
   clear(catalog, placements)
 }

@@ -142,9 +142,10 @@ test "a damaged file gives a report or a complaint, and never a crash" (
   }
 
   texts = files.map(bytes => bytes.utf8_lossy())
-  printed = report(
-    clear(read_licenses(texts[0]), read_placements(texts[2], read_layouts(texts[1])))
-  ) catch problem {
+  printed = {
+    catalog = read_licenses(texts[0])
+    report(clear(catalog, read_placements(texts[2], read_layouts(texts[1], catalog))))
+  } catch problem {
     expect not problem.message.is_empty()
     return
   }
