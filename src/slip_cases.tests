@@ -17,3 +17,43 @@ test "a license for a layout's id is a mistake, even if no placement uses that l
 
   files.expect_mistake(`layouts.csv:2: "collage" is both a layout and the picture of license "L1"`)
 }
+
+// One ad that's cleared, to add a slip to.
+fn one_ad() -> Files {
+  Files {
+    licenses: "L1,beach,DE,any,any,any,unlimited",
+    placements: "P1,Summer,page,DE,print,2027-05-01,2027-05-01,5000",
+    layouts: "page,beach,",
+    options: each("", "--campaign Summer"),
+  }
+}
+
+const slip = "which differs only in case or encoding"
+
+test "a layout's second row can't be in another case" with scenarios {
+  Files { ..one_ad(), layouts: "page,beach,\nPage,family," }.expect_mistake(
+    "layouts.csv:3: layout \"Page\" is also spelled \"page\", {slip}"
+  )
+}
+
+test "a campaign can't be in two cases" with scenarios {
+  var files = one_ad()
+  files.placements += "\nP2,summer,page,FR,print,2027-05-01,2027-05-01,5000"
+  files.expect_mistake("placements.csv:3: campaign \"summer\" is also spelled \"Summer\", {slip}")
+}
+
+test "a license can't be listed again in another case" with scenarios {
+  Files {
+    ..one_ad(),
+    licenses: "L1,beach,DE,any,any,any,2500\nl1,beach,DE,any,any,any,2500",
+  }.expect_mistake("licenses.csv:3: license \"l1\" is also spelled \"L1\", {slip}")
+}
+
+test "a picture's accent can't be encoded differently in two files" with scenarios {
+  (composed, apart) = ("caf\u{e9}-terrace", "cafe\u{301}-terrace")
+  Files {
+    ..one_ad(),
+    licenses: "L1,{composed},any,any,any,any,unlimited",
+    layouts: "page,{apart},",
+  }.expect_mistake("layouts.csv:2: picture \"{apart}\" is also spelled \"{composed}\", {slip}")
+}
