@@ -76,6 +76,9 @@
 - Countries, media, their groups and the groups' kinds are matched whatever their case. EU includes
   DE only if the groups file says so. Ids of licenses, pictures, layouts and placements have to match
   exactly.
+- Two ids of one kind (licenses, pictures, layouts, placements or campaigns) that differ, but would
+  match as countries, are a mistake, whichever files they're in. The message has both spellings. A
+  picture `beach` and a layout `Beach` are of different kinds.
 - A group stands for exactly its members, to any depth, and its rows add up. Countries and media each
   have their own names. Once a kind has a group, every name of that kind has to be `any`, a group or
   a member.

@@ -37,6 +37,9 @@ The ids of licenses, pictures and layouts are printed as they are, even if they 
 All are UTF-8 CSV with a header. Dates are written as 2027-03-31, and both `from` and `to` are
 included. A list has semicolons between its names.
 
+Spell each id one way. Two licenses, pictures, layouts, placements or campaigns whose ids differ only
+in case, or in how an accent is encoded, are a mistake. A picture `beach` and a layout `Beach` aren't.
+
 **Licenses** have a row each. Write `any` for countries, media or a date that isn't restricted, and
 `unlimited` for copies. Give your own pictures such a license too.
 

@@ -22,7 +22,32 @@ fn is_no_picture(name: Str) -> Bool { is_word(name, "none") }
 fn medium_name(typed: Str) -> Text { unicode.name_key(typed) }
 
 fn country_name(typed: Str) -> Text {
-  if is_word(typed, any_name) { any_name } else { unicode.upper(unicode.name_key(typed)) }
+  if is_word(typed, any_name) { return any_name }
+
+  // Every id comes through here too, so ASCII takes a quicker way to the same answer.
+  if typed.is_ascii() { typed.upper_ascii() } else { unicode.upper(unicode.name_key(typed)) }
+}
+
+// Ids match exactly, so two that would match as countries are a slip that makes two things of one.
+fn id_key(id: Str) -> Text { country_name(id) }
+
+// Takes two ids that have the same key.
+fn refuse_slip(row: Row, kind: Str, id: Text, other: Text) {
+  if id == other { return }
+  fail row.error(
+    "{kind} \"{id}\" is also spelled \"{other}\", which differs only in case or encoding"
+  )
+}
+
+// The ids of one kind that have been read.
+type Ids { kind: Text, by_key: Map<Text, Text> }
+
+fn Ids.new(kind: Str, ids: [Text] = []) -> Ids {
+  Ids { kind, by_key: Map.of(ids, id => (id_key(id), id)) }
+}
+
+fn Ids.add(edit self, row: Row, id: Text) {
+  refuse_slip(row, @kind, id, @by_key.get_or_insert_by(id_key(id), () => id))
 }
 
 // Returns the text before, between and after the places where "except" is a word of its own.
@@ -172,14 +197,18 @@ fn read_copies(row: Row) -> Copies {
 }
 
 pub fn read_licenses(text: Str, groups: GroupsByKind = GroupsByKind {}) -> Catalog {
-  var licenses = List<License>(), ids = Set<Text>()
+  var licenses = List<License>(), ids = Map<Text, Text>(), pictures = Ids("picture")
   each_row(text, ["license", "picture", "countries", "media", "from", "to", "copies"], row => {
     id = row.cell("license")
-    if not ids.add(id) { fail row.error("license \"{id}\" is listed twice") }
+    if ids.put(id_key(id), id) is some(earlier) {
+      refuse_slip(row, "license", id, earlier)
+      fail row.error("license \"{id}\" is listed twice")
+    }
 
     picture = row.cell("picture")
     if picture.has(';') { fail row.error("a license is for one picture") }
     if is_no_picture(picture) { fail row.error("a picture can't be named \"none\"") }
+    pictures.add(row, picture)
 
     licenses.push(License {
       id,
@@ -195,7 +224,8 @@ pub fn read_licenses(text: Str, groups: GroupsByKind = GroupsByKind {}) -> Catal
 }
 
 pub fn read_layouts(text: Str, catalog: Catalog) -> Layouts {
-  var rows = List<LayoutRow>()
+  var rows = List<LayoutRow>(), layout_ids = Ids("layout")
+  var picture_ids = Ids("picture", catalog.licenses.map(license => license.picture))
   each_row(text, ["layout", "pictures", "layouts"], row => {
     (pictures, inner) = (row.list("pictures"), row.list("layouts"))
     if pictures.is_empty() and inner.is_empty() {
@@ -217,6 +247,9 @@ pub fn read_layouts(text: Str, catalog: Catalog) -> Layouts {
     }
 
     holds = Layout { pictures: if has_none { [] } else { pictures }, layouts: inner }
+    layout_ids.add(row, name)
+    for layout in holds.layouts { layout_ids.add(row, layout) }
+    for picture in holds.pictures { picture_ids.add(row, picture) }
     rows.push(LayoutRow { name, holds })
   })
 
@@ -251,7 +284,7 @@ pub fn read_placements(
   }
 
   var placements = Map<Text, Placement>(), pictures_by_layout = Map<Text, List<Picture>>()
-  var total_copies = 0
+  var campaigns = Ids("campaign"), total_copies = 0
   columns = ["placement", "campaign", "layout", "country", "medium", "from", "to", "copies"]
   each_row(text, columns, row => {
     invariant every layout, pictures in pictures_by_layout { layouts.has_exactly(layout, pictures) }
@@ -260,8 +293,15 @@ pub fn read_placements(
     }
 
     (id, campaign, layout) = (row.cell("placement"), row.cell("campaign"), row.cell("layout"))
+    campaigns.add(row, campaign)
     pictures = pictures_by_layout.get_or_insert_by(layout, () => {
-      layouts.pictures_in(layout) else fail row.error("there's no layout named \"{layout}\"")
+      layouts.pictures_in(layout) else {
+        for known, _ in layouts.by_name {
+          if id_key(known) == id_key(layout) { refuse_slip(row, "layout", layout, known) }
+        }
+
+        fail row.error("there's no layout named \"{layout}\"")
+      }
     })
 
     // Every total that's worked out later is part of this one, so none of them can overflow.
@@ -269,8 +309,15 @@ pub fn read_placements(
     total_copies = total_copies.checked_add(run.copies)
       else fail row.error("the copies add up to more than {Int.max_value()}")
 
-    edit placement =
-      placements.get_or_insert_by(id, () => Placement { id, campaign, layout, pictures, runs: [] })
+    edit placement = placements.get_or_insert_by(id_key(id), () => Placement {
+      id,
+      campaign,
+      layout,
+      pictures,
+      runs: [],
+    })
+
+    refuse_slip(row, "placement", id, placement.id)
     if placement.campaign != campaign or placement.layout != layout {
       fail row.error("placement \"{id}\" has another campaign or layout in an earlier row")
     }

@@ -50,16 +50,24 @@ test "a country or a medium has one spelling in both files, beyond ASCII too" {
   expect held.permits("beach", ad.runs[0])
 }
 
-test "ids that differ in case are different" {
-  expect licenses("L,p,DE,web,any,any,1\nl,P,DE,web,any,any,1")
-      .map(held => "{held.id} {held.picture}")
-    == ["L p", "l P"]
+test "ids that differ only in case are refused, in one cell or one placement too" {
+  ad = "P,C,poster,DE,web,2027-01-01,2027-01-01,1"
+  for (message, start) in [
+    (complaint(() => licenses("L,p,DE,web,any,any,1\nl,q,DE,web,any,any,1")), `license "l"`),
+    (complaint(() => licenses("L,p,DE,web,any,any,1\nM,P,DE,web,any,any,1")), `picture "P"`),
+    (complaint(() => layouts("a,p;P,")), `picture "P"`),
+    (complaint(() => layouts("a,p,A\nA,q,")), `layout "A"`),
+    (complaint(() => layouts("a,,B\nb,q,")), `layout "b"`),
+    (complaint(() => placements("{ad}\n{ad.replace("P", "p")}")), `placement "p"`),
+    (complaint(() => placements("{ad}\n{ad.replace("C", "c")}")), `campaign "c"`),
+    (complaint(() => placements(ad.replace("poster", "Poster"))), `layout "Poster"`),
+  ] {
+    expect message.starts_with("{start} is also spelled")
+  }
+}
 
-  pictures = try layouts("a,p;P,A\nA,q,").pictures_in("a")
-  expect pictures.map(picture => "{picture.id} {picture.found_in}") == ["p a", "P a", "q A"]
-
-  rest = "C,poster,DE,web,2027-01-01,2027-01-01,1"
-  expect placements("P,{rest}\np,{rest}").map(ad => ad.id) == ["P", "p"]
+test "a picture and a layout may differ only in case, and so may two layouts' none" {
+  expect complaint(() => layouts("Beach,beach,\na,none,\nb,NONE,")) == "accepted"
 }
 
 test "a license that's unclear is refused" {
