@@ -57,3 +57,25 @@ test "a picture's accent can't be encoded differently in two files" with scenari
     layouts: "page,{apart},",
   }.expect_mistake("layouts.csv:2: picture \"{apart}\" is also spelled \"{composed}\", {slip}")
 }
+
+test "with no groups, an exception in other words can't license what it excepts" with scenarios {
+  (cell, message): (Str, Str) = each(
+    ("any except: US;CA", `"except" needs a --groups file that has groups of countries`),
+    (
+      "worldwide (except US; CA; MX)",
+      `"except" needs a --groups file that has groups of countries`,
+    ),
+    (
+      "worldwide excluding US; CA",
+      `write "except" for "excluding", with a --groups file that has groups of countries`,
+    ),
+  )
+
+  files = Files {
+    ..one_ad(),
+    licenses: "L1,beach,{cell},print,any,any,unlimited",
+    placements: "P1,Summer,page,CA,print,2027-05-01,2027-05-01,5000",
+  }
+
+  files.expect_mistake("licenses.csv:2: {message}")
+}
