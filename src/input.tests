@@ -234,3 +234,43 @@ test "an exception that's unclear is refused" {
     expect complaint(() => licenses("L,p,{cells},any,any,1", world)) == message
   }
 }
+
+// What a person may type in a list of countries or media.
+table Piece    | text: Str   | is_letter_or_digit: Bool {
+  except       | "except"    | true
+  excluding    | "Excluding" | true
+  capitals     | "EXCEPT"    | true
+  letter       | "s"         | true
+  accent       | "é"         | true
+  accent_apart | "e\u{301}"  | true
+  digit        | "2"         | true
+  space        | " "         | false
+  no_break     | "\u{a0}"    | false
+  semicolon    | ";"         | false
+  colon        | ":"         | false
+  bracket      | "("         | false
+  underscore   | "_"         | false
+  dash         | "–"         | false
+}
+
+test "with no groups of its kind, a list is refused exactly if it has a word that excepts" (
+  pieces: List<Piece>,
+) {
+  words = pieces.split_where(piece => not piece.is_letter_or_digit)
+  excepts = words.any(word => word is [:except | :excluding | :capitals])
+
+  typed = pieces.map(piece => piece.text).join("")
+  cell = each("{typed};CA", "CA;{typed}")
+  (cells, group_rows): (Text, Str) = each(
+    ("{cell},web", ""),
+    ("{cell},web", "online,medium,web"),
+    ("DE,{cell}", ""),
+    ("DE,{cell}", "DACH,country,DE"),
+  )
+
+  if excepts {
+    expect licenses("L,p,{cells},any,any,1", group_rows) fails InputError { line: 2, .. }
+  } else {
+    expect licenses("L,p,{cells},any,any,1", group_rows).size == 1
+  }
+}
