@@ -107,6 +107,9 @@
   member or an exception, and a license that's left with no country or no medium. So is `except` in
   the groups file, twice in a cell, without a list on each side, or with no groups of its kind. As in
   the other files, no name of a country or a medium, or of a group, has a comma or a semicolon in it.
+- Where a kind has no groups, a license's cell of that kind is a mistake if it has `except` or
+  `excluding`, in any case, with no letter or digit on either side. Letters and digits are those of any
+  script, however an accent is encoded.
 - `none`, in any case, isn't a picture's id. A license for it is a mistake, and so is a layout's row
   that lists it with other pictures.
 - A section of the report that has no rows is left out.

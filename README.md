@@ -47,6 +47,10 @@ in case, or in how an accent is encoded, are a mistake. A picture `beach` and a 
     L-101,beach,DE;AT,print,2027-01-01,2027-06-30,100000
     own-logo,logo,any,any,any,any,unlimited
 
+An exception needs groups, which are described below. Where a kind has none, the word `except` or
+`excluding` in a license's countries or media is a mistake. **Any other wording is taken for a name,**
+so `worldwide but not US; CA` licenses CA.
+
 **Placements** have a row for each country and medium, and rows with the same id are one placement.
 Its copies are spread evenly over its days, so give a single print run a single day. Put the most
 important placements first: if copies are short, they go to the earliest that can be cleared in full.

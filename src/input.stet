@@ -137,11 +137,25 @@ fn read_lists(row: Row, column: Str) -> (List<Text>, List<Text>) {
   }
 }
 
+fn is_between_words(char: Char) -> Bool {
+  not unicode.is_letter(char) and not unicode.is_digit(char)
+}
+
+// With no groups any name will do, so the names after one of these words would be licensed.
+fn refuse_exceptions(row: Row, column: Str) {
+  cell = unicode.nfc(row.cell(column))
+  needs = "a --groups file that has groups of"
+  for word in unicode.split_where(cell, is_between_words) {
+    if is_word(word, "except") { fail row.error("\"except\" needs {needs} {column}") }
+    if is_word(word, "excluding") {
+      fail row.error("write \"except\" for \"excluding\", with {needs} {column}")
+    }
+  }
+}
+
 fn read_scope(row: Row, column: Str, spell: fn(Str) -> Text, groups: Frozen<Groups>) -> Scope {
   (before, after) = read_lists(row, column)
-  if groups.is_empty() and not after.is_empty() {
-    fail row.error("\"except\" needs a --groups file that has groups of {column}")
-  }
+  if groups.is_empty() { refuse_exceptions(row, column) }
 
   listed = before.map(name => known_name(row, name, spell, groups))
   excepted = after.map(name => known_name(row, name, spell, groups))

@@ -243,6 +243,7 @@ table Piece    | text: Str   | is_letter_or_digit: Bool {
   letter       | "s"         | true
   accent       | "é"         | true
   accent_apart | "e\u{301}"  | true
+  dotted       | "İ"         | true
   digit        | "2"         | true
   space        | " "         | false
   no_break     | "\u{a0}"    | false
