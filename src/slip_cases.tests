@@ -79,3 +79,19 @@ test "with no groups, an exception in other words can't license what it excepts"
 
   files.expect_mistake("licenses.csv:2: {message}")
 }
+
+test "ditto marks can't hide an ad" with scenarios {
+  files = Files {
+    ..one_ad(),
+    more_headings: ",note",
+    placements: """
+      P1,Summer,page,DE,print,2027-05-01,2027-05-01,5000,rush job
+      P2,Summer,page,DE,print,2027-05-01,2027-05-01,5000,"
+      P3,Summer,page,FR,print,2027-05-01,2027-05-01,5000,"
+      """,
+  }
+
+  files.expect_mistake(
+    "placements.csv:3: a cell that spans lines begins with a line break or a separator; is that a ditto mark?"
+  )
+}

@@ -9,6 +9,7 @@ pub data Files {
   placements: Text,
   layouts: Text,
   options: Text = "",
+  more_headings: Text = "",  // These end the placements file's header.
 }
 
 pub fn Files.run(self) -> CommandResult {
@@ -18,7 +19,7 @@ pub fn Files.run(self) -> CommandResult {
     write_file("layouts.csv", "layout,pictures,layouts\n{@layouts}")
     write_file(
       "placements.csv",
-      "placement,campaign,layout,country,medium,from,to,copies\n{@placements}",
+      "placement,campaign,layout,country,medium,from,to,copies{@more_headings}\n{@placements}",
     )
 
     var option = ""
