@@ -41,17 +41,34 @@ test "another column's heading may have commas or a line break in it" {
 // What a person may type that also means something in a CSV file.
 table Mark   | text: Str {
   word       | "note"
+  space      | " "
+  no_break   | "\u{a0}"
   comma      | ", "
   semicolon  | "; "
   tab        | "\t"
   bar        | "|"
   quote      | "\""
   line_break | "\n"
+  crlf       | "\r\n"
+  cr         | "\r"
 }
 
 data OtherColumn { position: u8, heading: List<Mark>, cell: List<Mark> }
 
-test "other columns never change what's read, whatever they say" (
+const ditto_message =
+  "a cell that spans lines begins with a line break or a separator; is that a ditto mark?"
+
+// Whether a cell is what two ditto marks would make of the text between them.
+fn is_like_dittos(cell: [Mark], separator: csv.Separator) -> Bool {
+  breaks = [Mark.line_break, :crlf, :cr]
+  first =
+    cell.first_where(mark => mark.text[0] == separator or mark is not :space | :no_break | :tab)
+  cell.any(mark => breaks.has(mark))
+    and first is some(mark)
+    and (breaks.has(mark) or mark.text[0] == separator)
+}
+
+test "other columns never change what's read, and are refused only if they're like dittos" (
   others: List<OtherColumn>,
   has_blank_row: Bool,
 ) {
@@ -62,11 +79,53 @@ test "other columns never change what's read, whatever they say" (
     row.insert(at, other.cell.map(mark => mark.text).join(""))
   }
 
-  var writer = csv.Writer.for_programs(each(',', ';', '\t', '|'))
+  separator: csv.Separator = each(',', ';', '\t', '|')
+  var writer = csv.Writer.for_programs(separator)
   if has_blank_row { writer.write_row(header.map(_ => Text(""))) }
   writer.write_row(header)
   writer.write_row(row)
-  expect read_rows(writer.take_text()) == ["x:a+b"]
+  text = writer.take_text()
+
+  header_line = 1 + Int(has_blank_row)
+  if others.any(other => is_like_dittos(other.heading, separator)) {
+    expect read_rows(text) fails InputError { line: header_line, message: ditto_message }
+  } else if others.any(other => is_like_dittos(other.cell, separator)) {
+    line = header_line + header.join("").count("\n") + 1
+    expect read_rows(text) fails InputError { line, message: ditto_message }
+  } else {
+    expect read_rows(text) == ["x:a+b"]
+  }
+}
+
+// What a person may type for a note, with no thought of CSV.
+table Note     | text: Str {
+  blank        | ""
+  word         | "rush"
+  ditto        | "\""
+  padded_ditto | "\" "
+}
+
+data TypedLine { before: Note, between: Note, after: Note }
+
+test "in a file that's typed by hand, every line's row is read or the file is refused" (
+  header: TypedLine,
+  rows: List<TypedLine>,
+) {
+  var lines = List<Text>()
+  separator = each(",", ";", "\t", "|")
+  for at, notes in [header] + rows {
+    (name, tags): (Text, Text) = if at == 0 { ("name", "tags") } else { ("x", "a") }
+    lines.push(
+      [notes.before.text, name, notes.between.text, tags, notes.after.text].join(separator)
+    )
+  }
+
+  read = read_rows(lines.join(each("\n", "\r\n"))) catch _ { return }
+  expect read == rows.map(_ => Text("x:a"))
+}
+
+test "dittos are refused in a row that's otherwise blank" {
+  expect read_rows("name,tags\nx,a\n,\"\n\"\n") fails InputError { line: 3, .. }
 }
 
 test "a mistake is reported with its line" {
