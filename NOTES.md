@@ -97,6 +97,10 @@
 - Columns may be in any order and case, and other columns and blank rows are ignored. Cells may be
   separated by commas, semicolons, tabs or bars. Spaces around a cell's text are dropped, but a
   quoted cell can't have any outside its quotes.
+- In any file and column, a quoted cell that spans lines is a mistake if, spaces aside, its text begins
+  with a line break or the file's separator. That goes for the header and for a blank row too. A
+  lone CR counts as a line break, and a tab as a space unless it's the separator. The message has the
+  line where the row starts.
 - A picture is "found in" the layout that lists it and is the fewest steps inside the placement's.
 - A layout may have several rows, which add up. So do a placement's, even if two are the same.
 - The first mistake in a file stops the run with no report. That includes a blank cell (but for one

@@ -37,6 +37,11 @@ The ids of licenses, pictures and layouts are printed as they are, even if they 
 All are UTF-8 CSV with a header. Dates are written as 2027-03-31, and both `from` and `to` are
 included. A list has semicolons between its names.
 
+Don't type `"` as a ditto mark, since CSV takes all that's between two of them for one cell. A quoted
+cell that spans lines is a mistake if, spaces aside, it begins with a line break or the file's
+separator. **Other cells may span lines,** so a stray quote before some text, as in `" as above`, can
+still hide the rows up to the next quote.
+
 Spell each id one way. Two licenses, pictures, layouts, placements or campaigns whose ids differ only
 in case, or in how an accent is encoded, are a mistake. A picture `beach` and a layout `Beach` aren't.
 
