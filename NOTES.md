@@ -1,15 +1,7 @@
 # Notes
 
 ## Open questions
-1. **May a client see figures that other campaigns add to?** Yes, without their names. A print run's
-   `used` and `left` are the agency's, or `left` would offer copies that are gone. A request that's
-   shared with another campaign is shown whole, with that campaign's countries, media, dates and
-   copies in it. The other reading would ask for the client's part alone, but then two clients'
-   requests could count on the same spare copies.
-2. **Should a campaign's report warn that its requests may not be the last?** It doesn't. They're
-   enough beside the placements that are already cleared. But if we get only those, another campaign's
-   placement that's earlier in the file, and wasn't cleared, may take the new copies on the next run.
-   Getting the whole agency's requests clears both.
+None.
 
 ## Rules that must always hold
 1. No license covers more copies than it allows.
@@ -20,8 +12,8 @@
 5. A placement isn't refused if the licenses could cover it along with the cleared placements above
    it, and no more copies are called uncovered than have to be.
 6. If we get every extension that's listed, and give up every license called never needed that isn't
-   marked "keep it", every placement is cleared. The requests that name a placement are enough for it.
-   A campaign's report lists just those, for its own placements (see question 2).
+   marked "keep it", every placement is cleared. The requests that name a placement are enough for it,
+   beside the placements already cleared. A campaign's report lists just those, for its own placements.
 7. We could give up all the licenses that are called never needed, together, and lose no coverage.
 8. No request could ask for one copy fewer by moving covered copies among the licenses that we hold,
    on their present terms, without another request asking for more.
@@ -31,6 +23,7 @@
     permits changes nothing in the report.
 11. A report for chosen campaigns never names another campaign, or any of its placements.
 12. No ad is cleared from files that have a mistake, whatever the order of their rows.
+13. A request in a client's report is marked exactly when it's also for a campaign that wasn't chosen.
 
 ## Other rules
 - A placement's copies are spread evenly over its days, rounding toward the start.
@@ -122,6 +115,14 @@
 - A campaign's report counts and lists only its placements. It has the requests that name one of
   them, the licenses never needed whose pictures are in them, and the print runs that they're assigned
   to, even for 0 copies. Other campaigns and their placements are dropped from those rows' lists.
+- A client may see figures that other campaigns add to, without their names. A print run's `used` and
+  `left` are the agency's. A request that's shared with another campaign is shown whole, with that
+  campaign's countries, media, dates and copies in it.
+- A request that's also for a placement that isn't shown ends its placements cell with a space and
+  `(shared with another campaign)`, however many campaigns share it. The agency's report has no mark.
+- A campaign's report doesn't warn that its requests may not be the last. If we get only those, another
+  campaign's placement that's earlier in the file, and wasn't cleared, may take the new copies on the
+  next run. Getting the whole agency's requests clears both.
 - A license stays marked "keep it" in a campaign's report, whoever it's kept for. That's "for another
   campaign's extension" if its own request isn't shown or, when it has none, if no request for its
   picture is.
