@@ -28,7 +28,7 @@ Give it the whole agency's files, since the campaigns share the licenses. Its fi
 too, so **the client can see what others add to a license that they share:**
 - A print run's `used` and `left` count every campaign, though only the chosen ones' copies are listed.
 - A request that's also for another campaign is shown whole, with all its countries, media, dates and
-  copies.
+  copies. Its placements end with `(shared with another campaign)`, so look for that before sending.
 - A license that was never needed may say to keep it for another campaign's extension.
 
 The ids of licenses, pictures and layouts are printed as they are, even if they hold a client's name.

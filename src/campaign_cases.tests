@@ -236,7 +236,7 @@ test "another campaign's copies and requests count, but it isn't named" with sce
 
     EXTENSIONS TO REQUEST
     license  picture  ask for                           placements
-    L1       beach    add countries AT; 33 more copies  S1
+    L1       beach    add countries AT; 33 more copies  S1 (shared with another campaign)
 
     LICENSES NEVER NEEDED
     license  picture  why
@@ -287,4 +287,86 @@ test "a license is kept if another campaign's request counts on its copies" with
     S1         beach    ad        DE       print   2027-06-01     100  L1
     """
   files.expect_report(0, report)
+}
+
+test "a request that's also for another campaign is marked, and the client's own isn't"
+    with scenarios {
+  files = Files {
+    licenses: """
+      L1,beach,DE,print,any,any,100
+      L2,family,FR,print,2027-01-01,2027-04-30,unlimited
+      """,
+    placements: """
+      P1,Launch,spot,JP,tv,2027-05-01,2027-05-01,5000
+      P2,Summer,page,FR,print,2027-05-01,2027-05-01,10
+      """,
+    layouts: """
+      spot,beach,
+      page,beach;family,
+      """,
+    options: "--campaign Summer",
+  }
+
+  report = """
+    Cleared: 0 of 1 placement
+
+    PLACEMENTS
+    placement  campaign  layout  status
+    P2         Summer    page    NOT CLEARED
+
+    UNCOVERED USES
+    placement  picture  found in  country  medium  dates       copies  why
+    P2         beach    page      FR       print   2027-05-01      10  outside each license's terms
+    P2         family   page      FR       print   2027-05-01      10  outside each license's terms
+
+    EXTENSIONS TO REQUEST
+    license  picture  ask for                                                placements
+    L1       beach    add countries JP, FR; add media tv; 4,910 more copies  P2 (shared with another campaign)
+    L2       family   end on 2027-05-01                                      P2
+
+    LICENSES NEVER NEEDED
+    license  picture  why
+    L1       beach    no use is within its terms, but keep it for the extension above
+    L2       family   no use is within its terms, but keep it for the extension above
+    """
+  files.expect_report(1, report)
+}
+
+test "a request that only chosen campaigns share isn't marked, in files that just look like slips"
+    with scenarios {
+  files = Files {
+    licenses: """
+      L1,beach,DE,print;exceptional formats,any,any,100
+      """,
+    placements: """
+      P1,Summer,Beach,DE,print,2027-05-01,2027-05-01,120,"Round 2:
+      bigger logo, warmer sky"
+      P2,Outlet,Beach,de,Print,2027-05-01,2027-05-01,110,\"\"\"\"
+      P3,Winter,Beach,DE,print,2027-05-01,2027-05-01,100,
+      """,
+    layouts: """
+      Beach,beach,
+      """,
+    options: "--campaign Summer --campaign Outlet",
+    more_headings: ",note",
+  }
+
+  report = """
+    Cleared: 0 of 2 placements
+
+    PLACEMENTS
+    placement  campaign  layout  status
+    P1         Summer    Beach   NOT CLEARED
+    P2         Outlet    Beach   NOT CLEARED
+
+    UNCOVERED USES
+    placement  picture  found in  country  medium  dates       copies  why
+    P1         beach    Beach     DE       print   2027-05-01     120  used up: L1
+    P2         beach    Beach     DE       print   2027-05-01     110  used up: L1
+
+    EXTENSIONS TO REQUEST
+    license  picture  ask for          placements
+    L1       beach    230 more copies  P1, P2
+    """
+  files.expect_report(1, report)
 }

@@ -39,10 +39,13 @@ pub fn are_cleared(ledger: Ledger, chosen: Chosen) -> Bool {
   ledger.outcomes.all(outcome => not chosen.has(outcome.placement.campaign) or outcome.is_cleared())
 }
 
+// A request as a report shows it. If it's shared, it's also for placements that it doesn't name.
+pub data ShownRequest { extension: Extension, is_shared: Bool }
+
 // The chosen campaigns' placements, and the requests for them, in the agency's order.
 pub data Excerpt {
   outcomes: List<read Outcome>,
-  extensions: List<Extension>,
+  requests: List<ShownRequest>,
   pictures: Set<Text>?,  // This is none for the whole agency, which also has unplaced pictures.
 }
 
@@ -58,8 +61,8 @@ pub fn excerpt(ledger: Ledger, extensions: [Extension], chosen: Chosen) -> Excer
 
   // No request names a placement that isn't one of those.
   claim if chosen is not :all {
-    every extension in result.extensions {
-      every id in extension.placements {
+    every request in result.requests {
+      every id in request.extension.placements {
         any outcome in result.outcomes { outcome.placement.id == id }
       }
     }
@@ -69,8 +72,9 @@ pub fn excerpt(ledger: Ledger, extensions: [Extension], chosen: Chosen) -> Excer
   claim every outcome in result.outcomes {
     every extension in extensions {
       if extension.placements.has(outcome.placement.id) {
-        any kept in result.extensions {
-          kept.placements.has(outcome.placement.id) and asks_the_same(kept, extension)
+        any kept in result.requests {
+          kept.extension.placements.has(outcome.placement.id)
+            and asks_the_same(kept.extension, extension)
         }
       }
     }
@@ -81,21 +85,27 @@ pub fn excerpt(ledger: Ledger, extensions: [Extension], chosen: Chosen) -> Excer
     if chosen.has(outcome.placement.campaign) { outcomes.push(outcome) }
   }
 
-  if chosen is :all { return Excerpt { outcomes, extensions, pictures: none } }
+  if chosen is :all {
+    requests = extensions.map(extension => ShownRequest { extension, is_shared: false })
+    return Excerpt { outcomes, requests, pictures: none }
+  }
 
   ids = Set.of(outcomes.map(outcome => outcome.placement.id))
   pictures = Set.of(outcomes.flat_map(outcome => outcome.placement.pictures.map(each => each.id)))
-  Excerpt { outcomes, extensions: naming_only(extensions, ids), pictures }
+  Excerpt { outcomes, requests: naming_only(extensions, ids), pictures }
 }
 
 // Returns the extensions that name any of these placements. Each asks for all that it did, but
 // names no other placement.
-fn naming_only(extensions: [Extension], ids: Set<Text>) -> List<Extension> {
-  claim every extension in result {
-    every id in extension.placements { ids.has(id) }
+fn naming_only(extensions: [Extension], ids: Set<Text>) -> List<ShownRequest> {
+  claim every request in result {
+    every id in request.extension.placements { ids.has(id) }
   }
 
   extensions
-    .map(each => Extension { ..each, placements: each.placements.filter(id => ids.has(id)) })
-    .filter(each => not each.placements.is_empty())
+    .map(each => ShownRequest {
+      extension: Extension { ..each, placements: each.placements.filter(id => ids.has(id)) },
+      is_shared: each.placements.any(id => not ids.has(id)),
+    })
+    .filter(each => not each.extension.placements.is_empty())
 }

@@ -41,6 +41,8 @@ test "an excerpt has its own placements, and names only those in a request that'
 
   shown = excerpt(ledger, asked, :only(Set.of(["Summer"])))
   expect shown.outcomes.map(outcome => outcome.placement.id) == ["P2", "P5"]
-  expect shown.extensions == [Extension { ..asked[0], placements: ["P2", "P5"] }]
+  expect shown.requests == [
+    ShownRequest { extension: Extension { ..asked[0], placements: ["P2", "P5"] }, is_shared: true },
+  ]
   expect shown.has_picture("beach") and not shown.has_picture("sledge")
 }

@@ -353,39 +353,45 @@ fn widened(held: Bought, other: Bought) -> Bought {
   }
 }
 
+// Checks that the uncovered uses of the placements that each request names call for all that it
+// asks.
+fn expect_called_for(agency: Agency, text: Str, requests: [Line]) {
+  (assigned, uncovered) = (section(text, "ASSIGNMENTS"), section(text, "UNCOVERED USES"))
+  for request in requests {
+    wanted = requested(agency, request)
+    helped = uncovered.filter(line => {
+      placements_of(request).has(number(line["placement"]))
+        and line["picture"] == request["picture"]
+        and widened(wanted, least_for(line)) == wanted
+    })
+
+    expect placements_of(request) == Set.of(helped.map(line => number(line["placement"]))).keys()
+
+    is_new = request["license"] == "(new)"
+    expect is_new == not agency.licenses.any(bought => bought.picture == wanted.picture)
+
+    var enough = if is_new {
+      least_for(helped[0])
+    } else {
+      agency.licenses[number(request["license"])]
+    }
+
+    for line in helped { enough = widened(enough, least_for(line)) }
+    expect wanted == Bought { ..enough, limit: wanted.limit }
+
+    used = copies_in(assigned.filter(line => line["license"] == request["license"]))
+    if wanted.limit is some(limit) and limit != enough.limit {
+      expect limit <= used + copies_in(helped)
+    }
+  }
+}
+
 test "a request asks for nothing, and names no placement, that no uncovered use calls for" (
   seed: u64,
 ) {
   for_agencies(seed, (agency, ledger) => {
     text = report(ledger)
-    (assigned, uncovered) = (section(text, "ASSIGNMENTS"), section(text, "UNCOVERED USES"))
-    for request in section(text, "EXTENSIONS TO REQUEST") {
-      wanted = requested(agency, request)
-      helped = uncovered.filter(line => {
-        placements_of(request).has(number(line["placement"]))
-          and line["picture"] == request["picture"]
-          and widened(wanted, least_for(line)) == wanted
-      })
-
-      expect placements_of(request) == Set.of(helped.map(line => number(line["placement"]))).keys()
-
-      is_new = request["license"] == "(new)"
-      expect is_new == not agency.licenses.any(bought => bought.picture == wanted.picture)
-
-      var enough = if is_new {
-        least_for(helped[0])
-      } else {
-        agency.licenses[number(request["license"])]
-      }
-
-      for line in helped { enough = widened(enough, least_for(line)) }
-      expect wanted == Bought { ..enough, limit: wanted.limit }
-
-      used = copies_in(assigned.filter(line => line["license"] == request["license"]))
-      if wanted.limit is some(limit) and limit != enough.limit {
-        expect limit <= used + copies_in(helped)
-      }
-    }
+    expect_called_for(agency, text, section(text, "EXTENSIONS TO REQUEST"))
   })
 }
 
@@ -695,7 +701,10 @@ fn Client.cut_requests(self, whole: Str) -> List<Line> {
   section(whole, "EXTENSIONS TO REQUEST").filter_map(line => {
     own = placements_of(line).filter(at => @has_ad(at))
     if own.is_empty() { return none }
-    with_cell(line, "placements", own.map(at => "P{at}").join(", "))
+
+    is_shared = placements_of(line).any(at => not @has_ad(at))
+    mark = if is_shared { " (shared with another campaign)" } else { "" }
+    with_cell(line, "placements", "{own.map(at => "P{at}").join(", ")}{mark}")
   })
 }
 
@@ -753,6 +762,23 @@ test "a campaign's report never names another campaign, or any of its placements
         expect client.text.contains("P{at}") == client.has_ad(at)
         expect client.text.contains("C{ad.campaign}") == client.has_ad(at)
       }
+    }
+  })
+}
+
+test "a request that's not marked as shared asks for nothing but what the client's own uses lack" (
+  seed: u64,
+) {
+  for_agencies(seed, (agency, ledger) => {
+    whole = report(ledger)
+    expect not whole.contains("shared")
+    for client in clients_of(agency, ledger) {
+      requests = section(client.text, "EXTENSIONS TO REQUEST")
+      expect_called_for(
+        agency,
+        whole,
+        requests.filter(line => not line["placements"].contains("shared")),
+      )
     }
   })
 }

@@ -124,7 +124,8 @@ fn describe_changes(held: License, wanted: License) -> Text {
 
 fn requests(catalog: Catalog, shown: Excerpt) -> Text {
   var rows = List<List<Text>>()
-  for extension in shown.extensions {
+  for request in shown.requests {
+    extension = request.extension
     wanted = extension.wanted
     (license, ask) = if extension.replaces is some(at) {
       (wanted.id, describe_changes(catalog.licenses[at], wanted))
@@ -132,7 +133,8 @@ fn requests(catalog: Catalog, shown: Excerpt) -> Text {
       (Text("(new)"), describe_new(wanted))
     }
 
-    rows.push([license, wanted.picture, ask, extension.placements.join(", ")])
+    mark = if request.is_shared { " (shared with another campaign)" } else { "" }
+    rows.push([license, wanted.picture, ask, "{extension.placements.join(", ")}{mark}"])
   }
 
   section("EXTENSIONS TO REQUEST", ["license", "picture", "ask for", "placements"], rows)
@@ -156,8 +158,8 @@ fn assignments(catalog: Catalog, shown: Excerpt) -> Text {
 // one, and otherwise any for its picture.
 fn kept_for_shown(catalog: Catalog, asked: Requests, shown: Excerpt) -> Set<Size> {
   extended = Set.of(asked.extensions.filter_map(extension => extension.replaces))
-  extended_here = Set.of(shown.extensions.filter_map(extension => extension.replaces))
-  pictures = Set.of(shown.extensions.map(extension => extension.wanted.picture))
+  extended_here = Set.of(shown.requests.filter_map(request => request.extension.replaces))
+  pictures = Set.of(shown.requests.map(request => request.extension.wanted.picture))
   asked.to_keep.filter(at => {
     if extended.has(at) {
       extended_here.has(at)
