@@ -80,6 +80,18 @@ pub fn excerpt(ledger: Ledger, extensions: [Extension], chosen: Chosen) -> Excer
     }
   }
 
+  // A request is marked exactly if it's also for a placement that's left out.
+  claim every request in result.requests {
+    any extension in extensions {
+      asks_the_same(request.extension, extension)
+        and (every id in request.extension.placements { extension.placements.has(id) })
+        and request.is_shared
+          == (chosen is not :all and any id in extension.placements {
+            every outcome in result.outcomes { outcome.placement.id != id }
+          })
+    }
+  }
+
   var outcomes = List<read Outcome>()
   for outcome in ledger.outcomes {
     if chosen.has(outcome.placement.campaign) { outcomes.push(outcome) }

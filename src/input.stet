@@ -5,9 +5,11 @@ import unicode
 import ./catalog { Catalog }
 import ./division { Placement }
 import ./groups { Groups, GroupsByKind, Selection }
-import ./layouts { Layout, LayoutRow, Layouts, Picture }
+import ./layouts { Layout, LayoutRow, Layouts, Picture, adds_up }
 import ./sheet { InputError, Row, each_row, names_in }
 import ./terms { Copies, License, Period, Run, Scope, any_name }
+
+part proofs/input
 
 // The ends of the calendar stand for a license with no start or no end.
 const earliest_day: DayNumber = -719_528
@@ -31,6 +33,14 @@ fn country_name(typed: Str) -> Text {
 // Ids match exactly, so two that would match as countries are a slip that makes two things of one.
 fn id_key(id: Str) -> Text { country_name(id) }
 
+spec fn is_slip(one: Text, other: Text) -> Bool { one != other and id_key(one) == id_key(other) }
+
+spec fn have_no_slip(ids: [Text]) -> Bool {
+  every one in ids {
+    every other in ids { not is_slip(one, other) }
+  }
+}
+
 // Takes two ids that have the same key.
 fn refuse_slip(row: Row, kind: Str, id: Text, other: Text) {
   if id == other { return }
@@ -42,11 +52,26 @@ fn refuse_slip(row: Row, kind: Str, id: Text, other: Text) {
 // The ids of one kind that have been read.
 type Ids { kind: Text, by_key: Map<Text, Text> }
 
+spec fn Ids.has(self, id: Text) -> Bool {
+  opaque
+
+  @by_key.get(id_key(id)) == id
+}
+
 fn Ids.new(kind: Str, ids: [Text] = []) -> Ids {
+  claim if have_no_slip(ids) {
+    every id in ids { result.has(id) }
+  }
+
   Ids { kind, by_key: Map.of(ids, id => (id_key(id), id)) }
 }
 
 fn Ids.add(edit self, row: Row, id: Text) {
+  claim if succeeds { @has(id) }
+  claim every other: Text {
+    if (old self).has(other) { @has(other) }
+  }
+
   refuse_slip(row, @kind, id, @by_key.get_or_insert_by(id_key(id), () => id))
 }
 
@@ -211,8 +236,17 @@ fn read_copies(row: Row) -> Copies {
 }
 
 pub fn read_licenses(text: Str, groups: GroupsByKind = GroupsByKind {}) -> Catalog {
+  claim if succeeds { have_no_slip(result.licenses.map(license => license.id)) }
+  claim if succeeds {
+    have_no_slip(result.licenses.map(license => license.picture))
+  }
+
   var licenses = List<License>(), ids = Map<Text, Text>(), pictures = Ids("picture")
   each_row(text, ["license", "picture", "countries", "media", "from", "to", "copies"], row => {
+    invariant every license in licenses {
+      ids.get(id_key(license.id)) == license.id and pictures.has(license.picture)
+    }
+
     id = row.cell("license")
     if ids.put(id_key(id), id) is some(earlier) {
       refuse_slip(row, "license", id, earlier)
@@ -237,10 +271,41 @@ pub fn read_licenses(text: Str, groups: GroupsByKind = GroupsByKind {}) -> Catal
   Catalog(licenses, groups)
 }
 
+// Whether there's no slip among the layouts' ids, or between one of their pictures and any other.
+spec fn are_spelled_one_way(layouts: Layouts, catalog: Catalog) -> Bool {
+  opaque
+
+  every name, layout in layouts.by_name {
+    every other_name, other in layouts.by_name {
+      not is_slip(name, other_name) and every picture in layout.pictures {
+        (every its in other.pictures { not is_slip(picture, its) })
+          and every license in catalog.licenses { not is_slip(picture, license.picture) }
+      }
+    }
+  }
+}
+
 pub fn read_layouts(text: Str, catalog: Catalog) -> Layouts {
+  proved require have_no_slip(catalog.licenses.map(license => license.picture))
+  claim if succeeds {
+    every license in catalog.licenses { not result.by_name.has(license.picture) }
+  }
+
+  claim if succeeds { are_spelled_one_way(result, catalog) }
+
   var rows = List<LayoutRow>(), layout_ids = Ids("layout")
   var picture_ids = Ids("picture", catalog.licenses.map(license => license.picture))
   each_row(text, ["layout", "pictures", "layouts"], row => {
+    invariant every license in catalog.licenses { picture_ids.has(license.picture) }
+    invariant every earlier in rows {
+      every picture in earlier.holds.pictures { picture_ids.has(picture) }
+    }
+
+    invariant every earlier in rows {
+      layout_ids.has(earlier.name)
+        and every license in catalog.licenses { license.picture != earlier.name }
+    }
+
     (pictures, inner) = (row.list("pictures"), row.list("layouts"))
     if pictures.is_empty() and inner.is_empty() {
       fail row.error(
@@ -267,7 +332,7 @@ pub fn read_layouts(text: Str, catalog: Catalog) -> Layouts {
     rows.push(LayoutRow { name, holds })
   })
 
-  Layouts(rows) catch problem {
+  layouts = Layouts(rows) catch problem {
     message = match problem {
       :both_picture_and_layout(name) => "\"{name}\" is both a picture and a layout"
       :undefined(outer, inner) => "layout \"{outer}\" contains \"{inner}\", which has no row"
@@ -276,6 +341,9 @@ pub fn read_layouts(text: Str, catalog: Catalog) -> Layouts {
 
     fail InputError { line: none, message }
   }
+
+  proof has_no_slip(layouts, rows, catalog, layout_ids, picture_ids)
+  layouts
 }
 
 fn read_run(row: Row, groups: GroupsByKind) -> Run {
@@ -297,6 +365,8 @@ pub fn read_placements(
     every placement in result { layouts.has_exactly(placement.layout, placement.pictures) }
   }
 
+  claim if succeeds { have_no_slip(result.map(placement => placement.campaign)) }
+
   var placements = Map<Text, Placement>(), pictures_by_layout = Map<Text, List<Picture>>()
   var campaigns = Ids("campaign"), total_copies = 0
   columns = ["placement", "campaign", "layout", "country", "medium", "from", "to", "copies"]
@@ -305,6 +375,8 @@ pub fn read_placements(
     invariant every _, placement in placements {
       layouts.has_exactly(placement.layout, placement.pictures)
     }
+
+    invariant every _, placement in placements { campaigns.has(placement.campaign) }
 
     (id, campaign, layout) = (row.cell("placement"), row.cell("campaign"), row.cell("layout"))
     campaigns.add(row, campaign)

@@ -23,7 +23,7 @@ pub type LayoutError =
   | cycle(List<Text>)  // Each contains the next, and the last contains the first.
 
 // Whether each layout holds all that its rows list, and nothing else.
-spec fn adds_up(by_name: Map<Text, Layout>, rows: [LayoutRow]) -> Bool {
+pub spec fn adds_up(by_name: Map<Text, Layout>, rows: [LayoutRow]) -> Bool {
   (every name: Text {
     by_name.has(name) == any row in rows { row.name == name }
   })
