@@ -1,14 +1,6 @@
 // Why ids that have all been added to one `Ids` have no slip among them.
 part of input
 
-proof fn one_spelling_each(ids: Ids) {
-  claim every one: Text {
-    every other: Text {
-      if ids.has(one) and ids.has(other) { not is_slip(one, other) }
-    }
-  }
-}
-
 proof fn has_no_slip(
   layouts: Layouts,
   rows: [LayoutRow],
@@ -25,8 +17,6 @@ proof fn has_no_slip(
 
   claim are_spelled_one_way(layouts, catalog)
 
-  one_spelling_each(names)
-  one_spelling_each(pictures)
   prove every name, _ in layouts.by_name { names.has(name) }
   prove every name, layout in layouts.by_name {
     every picture in layout.pictures {
