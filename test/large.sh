@@ -44,6 +44,17 @@ expect_summary 1 'Cleared: 1,600 of 2,000 placements' --campaign C7
 [ "$(grep -oE '\<C[0-9]+' out | sort -u)" = C7 ]
 [ "$(grep -oE '\<P[0-9]+' out | grep -cvE '^P(7|[0-9]*[05]7)$')" = 0 ]
 
+# One more ad, in another campaign, shares the request for one of C7's pictures.
+echo 'W,Winter,page7,DE,print,2027-01-01,2027-01-31,1000' >> placements
+expect_summary 1 'Cleared: 1,600 of 2,000 placements' --campaign C7
+[ "$(grep '(shared with another campaign)$' out | awk '{ print $2 }')" = p7 ]
+[ "$(grep -c W out)" = 0 ]
+
+# The last row spells the first one's id in another case.
+echo 'p0,C0,page0,DE,print,2027-01-01,2027-01-31,1000' >> placements
+expect_summary 2 '' --campaign C7 2> err
+grep -q '^clearance: placements:100003: placement "p0" is also spelled "P0"' err
+
 # The one picture is 100,000 layouts deep, and there are 2^100,000 ways to reach it.
 printf '%s\nL,deep,any,any,any,any,1\n' $license_header > licenses
 awk 'BEGIN {
