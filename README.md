@@ -98,6 +98,14 @@ for plain `any`. A request to add a name that's excepted asks to lift the except
     L-102,beach,Europe except DACH,print,any,any,50000
     L-103,family,any except North America,any except newspaper,any,any,unlimited
 
+These slips aren't caught, so look out for them:
+- Only the last `--groups` is read, so put both kinds in one file.
+- A misspelled member is taken for a new country or medium. With `Europe,country,DAHC;FR`, a license
+  for `any except Europe` permits DE.
+- A group that's named like a country replaces it. With a group `CA` for Central America, North America
+  above has that group's members in place of Canada.
+- Names match in any case, but `İ` doesn't match `i`, so `TÜRKİYE` isn't `Türkiye`.
+
 A placement's row may name a group as its country, its medium or both. We can't tell where its copies
 go, so **they count once, and only a license that alone permits all the group's members permits the
 row.** If several licenses permit it between them, the report says to split the row. Give each country
@@ -106,13 +114,18 @@ or medium its own row then, with its own copies.
 [NOTES.md](NOTES.md) has the finer rules, and the open questions.
 
 ## How sure it is
-The proofs cover the steps between reading the files and printing the report. **Reading, printing, the
-exit code, and passing one step's results to the next are only tested.** Nor do the proofs show that
+The proofs cover the steps between reading the files and printing the report, and some checks of the
+ids that were read. **The rest of reading, printing, the exit code, and passing one step's results to
+the next are only tested.** Nor do the proofs show that
 the program never crashes.
 
 Below, a *use* is one picture in one row of a placement, for some or all of that row's days.
 
 **Proved:**
+- Among the licenses, layouts and placements that come out of reading, no license is for a layout's id,
+  and no two licenses, pictures, layouts or campaigns have ids that differ but would match as countries.
+  Which spellings match, the same rule for placements' ids, and that such files are refused with both
+  spellings while good ones are accepted, are only tested.
 - A layout holds just what its rows list, all of them together.
 - Each placement is given exactly its layout's pictures, however deep they are: none is missed,
   none is added, and none is there twice. The layout that one is "found in" is that layout or inside
@@ -135,6 +148,8 @@ Below, a *use* is one picture in one row of a placement, for some or all of that
   placements, in order, with the results that they have in the whole agency. Each keeps all its
   requests, which ask for the same as before and name no other placement. That the rest of the report
   names no other campaign or placement is only tested.
+- A request in a campaign's report counts as shared exactly when it also named a placement that's left
+  out, and none in the agency's does. Printing the mark is only tested.
 
 **Checked on every run,** by a check that's proved to enforce them. If sharing out the copies ever
 broke one, the program would stop with no report:
@@ -160,9 +175,11 @@ broke one, the program would stop with no report:
 - No request could ask for one copy fewer unless another asked for more. Where either of two could be
   lowered, it's the one for the earlier license. Just the right licenses are marked "keep it".
 - Writing out the single names that each license permits changes nothing in the report.
-- A report for chosen campaigns has just the right rows of the agency's.
+- A report for chosen campaigns has just the right rows of the agency's. A request that isn't marked as
+  shared asks for nothing that the client's own uses don't call for.
 
-Which files are refused is tested by examples.
+Which files are refused is tested by examples. Slips in ids, words that except and ditto marks are also
+tested on random files.
 
 ## How fast it is
 100,000 placements of 5,000 pictures take under 2 seconds. It's slower when many overlapping
