@@ -121,7 +121,14 @@ test "in a file that's typed by hand, every line's row is read or the file is re
   }
 
   read = read_rows(lines.join(each("\n", "\r\n"))) catch _ { return }
-  expect read == rows.map(_ => Text("x:a"))
+  expect read.size == rows.size
+
+  // Two marks in the header just quote what's between them, which moves the columns.
+  if lines[0].count("\"") < 2 { expect read.all(row => row == "x:a") }
+}
+
+test "a quoted cell on one line may begin with the separator" {
+  expect read_rows("note\tname\t\"\ttags\t\"\n\" \tx\t\"\ta\t") == ["a:"]
 }
 
 test "dittos are refused in a row that's otherwise blank" {
