@@ -1,7 +1,9 @@
 # Notes
 
 ## Open questions
-None.
+1. **Should the groups file refuse `excluding`, and `except` beside punctuation, too?** It doesn't, since
+   that rule is only for a license's cells. So with `Abroad,country,worldwide excluding US; CA`, CA is
+   a member, and a license for Abroad clears an ad there.
 
 ## Rules that must always hold
 1. No license covers more copies than it allows.
