@@ -102,6 +102,8 @@ These slips aren't caught, so look out for them:
 - Only the last `--groups` is read, so put both kinds in one file.
 - A misspelled member is taken for a new country or medium. With `Europe,country,DAHC;FR`, a license
   for `any except Europe` permits DE.
+- The groups file takes `excluding`, or `except` beside punctuation, for part of a name. With
+  `Abroad,country,worldwide excluding US; CA`, CA is a member, and a license for Abroad clears an ad there.
 - A group that's named like a country replaces it. With a group `CA` for Central America, North America
   above has that group's members in place of Canada.
 - Names match in any case, but `İ` doesn't match `i`, so `TÜRKİYE` isn't `Türkiye`.
@@ -111,7 +113,7 @@ go, so **they count once, and only a license that alone permits all the group's 
 row.** If several licenses permit it between them, the report says to split the row. Give each country
 or medium its own row then, with its own copies.
 
-[NOTES.md](NOTES.md) has the finer rules, and the open questions.
+[NOTES.md](NOTES.md) has the finer rules.
 
 ## How sure it is
 The proofs cover the steps between reading the files and printing the report, and some checks of the
