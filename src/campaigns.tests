@@ -2,7 +2,7 @@ import ./catalog { Catalog }
 import ./clearance { clear }
 import ./division { Placement }
 import ./extensions { extensions_for }
-import ./samples { license, placement, run }
+import ./testing/samples { license, placement, run }
 
 fn ad(id: Str, campaign: Str, picture: Str = "beach") -> Placement {
   Placement { ..placement(picture, [run(1, 10, 60)]), id, campaign }

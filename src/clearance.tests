@@ -1,4 +1,4 @@
-import ./samples { license, placement, run }
+import ./testing/samples { license, placement, run }
 import ./terms { License, Run }
 
 // The copies that each placement is short of, or none for one that's cleared.

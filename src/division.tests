@@ -1,4 +1,4 @@
-import ./samples { license, picture, placement, run }
+import ./testing/samples { license, picture, placement, run }
 import ./terms { License }
 
 // Describes each part by its days, its copies and its licenses.

@@ -1,7 +1,7 @@
 import ./catalog { Catalog }
 import ./clearance { clear }
 import ./groups { Selection }
-import ./samples { groups_of, license, placement, run }
+import ./testing/samples { groups_of, license, placement, run }
 import ./terms { any_name }
 
 // The licenses to ask for, with the positions of those that they replace.

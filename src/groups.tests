@@ -1,5 +1,5 @@
 import random
-import ./samples { groups_of }
+import ./testing/samples { groups_of }
 
 fn singles_in(known: Groups, name: Text) -> List<Text> {
   known.singles_by_name[name].list().map(at => known.singles[at]).sorted()

@@ -1,6 +1,6 @@
 import sim
 import tasks
-import ./samples { license, picture, placement, run }
+import ./testing/samples { license, picture, placement, run }
 import ./terms { Run }
 
 fn outcome(part: Run, grants: List<Grant>) -> Outcome {

@@ -1,4 +1,4 @@
-import ./samples { license }
+import ./testing/samples { license }
 
 test "an extension names just what changes" {
   held = license(10, 20, 100)

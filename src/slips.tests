@@ -2,7 +2,7 @@
 import random
 import server/scenarios { CommandResult }
 import ./agencies { random_agency }
-import ./worked { Files }
+import ./testing/files { Files }
 
 // An id in a random agency's files is its kind's prefix and one digit.
 table Kind  | prefix: Str {

@@ -1,5 +1,5 @@
 import ./groups { GroupsByKind, Selection }
-import ./samples { groups_of, license, run }
+import ./testing/samples { groups_of, license, run }
 import ./terms { License }
 
 fn known() -> GroupsByKind {

@@ -1,4 +1,4 @@
-import ./samples { license, run }
+import ./testing/samples { license, run }
 
 test "a license permits its first and last days, and none beyond them" {
   expect license(10, 20).permits("beach", run(10, 20, 5))

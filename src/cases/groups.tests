@@ -1,6 +1,6 @@
 // Worked cases with groups, which run the real main on a simulated machine.
 import server/scenarios
-import ./worked { Files }
+import ../testing/files { Files }
 
 test "licenses and ads name groups, in any case and to any depth" with scenarios {
   files = Files {

@@ -1,9 +1,9 @@
 // Short ways to write the values that tests need.
 import time { DayNumber }
-import ./division { Placement }
-import ./groups { Groups }
-import ./layouts { Picture }
-import ./terms { Copies, License, Period, Run }
+import ../division { Placement }
+import ../groups { Groups }
+import ../layouts { Picture }
+import ../terms { Copies, License, Period, Run }
 
 // A license for the picture "beach" in German print.
 pub fn license(first: DayNumber, last: DayNumber, limit: Copies? = none) -> License {

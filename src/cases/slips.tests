@@ -1,7 +1,7 @@
 // Worked cases of slips that could clear an unlicensed ad, which run the real main on a simulated
 // machine.
 import server/scenarios
-import ./worked { Files }
+import ../testing/files { Files }
 
 test "a license for a layout's id is a mistake, even if no placement uses that layout"
     with scenarios {

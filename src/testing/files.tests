@@ -1,6 +1,6 @@
 // Runs the real main on a simulated machine, for the worked cases.
 import server/scenarios { CommandResult, run_command, write_file }
-import ./main
+import ../main
 
 // The rows of each file, and any other options. With no groups, that option is left out.
 pub data Files {

@@ -1,7 +1,7 @@
 // Worked cases, from the rows of the files to the report's text.
-import ./clearance { clear }
-import ./input { read_layouts, read_licenses, read_placements }
-import ./report { report }
+import ../clearance { clear }
+import ../input { read_layouts, read_licenses, read_placements }
+import ../report { report }
 
 // Takes the rows of two files, whose one layout is "ad". Leaves off the report's last line break.
 fn report_on(licenses: Str, placements: Str) -> Text {

@@ -1,6 +1,6 @@
 // Worked cases with --campaign, which run the real main on a simulated machine.
 import server/scenarios
-import ./worked { Files }
+import ../testing/files { Files }
 
 fn agency(options: Str) -> Files {
   Files {
