@@ -61,7 +61,7 @@ fn Draft.renamed(self, id: Str, to: Str) -> Draft {
 
 fn Draft.run(self) -> CommandResult {
   [licenses, placements, layouts] = @text.split_text("|") else panic("there are three files")
-  Files { licenses, placements, layouts, options: @options }.run()
+  Files.of_rows(licenses, placements, layouts, options: @options).run()
 }
 
 fn Draft.expect_mistake_naming(self, ids: [Str]) {

@@ -1,9 +1,9 @@
 // Worked cases with --campaign, which run the real main on a simulated machine.
 import server/scenarios
-import ../testing/files { Files }
+import ../testing/files { Files, layouts_csv, licenses_csv, placements_header }
 
 fn agency(options: Str) -> Files {
-  Files {
+  Files.of_rows(
     licenses: """
       own-logo,logo,any,any,any,any,unlimited
       L-1,beach,DE;AT,print,2027-01-01,2027-12-31,100000
@@ -31,8 +31,8 @@ fn agency(options: Str) -> Files {
       winter-poster,sledge,logo-strip
       plain-text,none,
       """,
-    options,
-  }
+    options: options,
+  )
 }
 
 test "a campaign that's cleared exits with 0, though others aren't" with scenarios {
@@ -142,11 +142,7 @@ test "a campaign with no pictures has only its placements" with scenarios {
 }
 
 test "a campaign can be chosen with groups" with scenarios {
-  files = Files {
-    groups: """
-      DACH,country,DE;AT;CH
-      Europe,country,DACH;FR;UK
-      """,
+  files = Files.of_rows(
     licenses: """
       L-1,beach,Europe except CH,print,2027-01-01,2027-12-31,50000
       L-2,sledge,DACH,web,2027-01-01,2027-12-31,unlimited
@@ -160,8 +156,12 @@ test "a campaign can be chosen with groups" with scenarios {
       summer-page,beach,
       winter-banner,sledge,
       """,
+    groups: """
+      DACH,country,DE;AT;CH
+      Europe,country,DACH;FR;UK
+      """,
     options: "--campaign Summer",
-  }
+  )
 
   report = """
     Cleared: 1 of 2 placements
@@ -207,7 +207,7 @@ test "a mistake in another campaign's row stops the run" with scenarios {
 }
 
 test "another campaign's copies and requests count, but it isn't named" with scenarios {
-  files = Files {
+  files = Files.of_rows(
     licenses: """
       L1,beach,DE,print,any,any,100
       L2,beach,FR,web,any,any,unlimited
@@ -221,7 +221,7 @@ test "another campaign's copies and requests count, but it isn't named" with sce
       """,
     layouts: "ad,beach,",
     options: "--campaign Summer",
-  }
+  )
 
   report = """
     Cleared: 0 of 1 placement
@@ -254,7 +254,7 @@ test "another campaign's copies and requests count, but it isn't named" with sce
 }
 
 test "a license is kept if another campaign's request counts on its copies" with scenarios {
-  files = Files {
+  files = Files.of_rows(
     licenses: """
       L1,beach,DE;AT,print,any,any,100
       L2,beach,DE,print,any,any,100
@@ -265,7 +265,7 @@ test "a license is kept if another campaign's request counts on its copies" with
       """,
     layouts: "ad,beach,",
     options: "--campaign Summer",
-  }
+  )
 
   report = """
     Cleared: 1 of 1 placement
@@ -291,7 +291,7 @@ test "a license is kept if another campaign's request counts on its copies" with
 
 test "a request that's also for another campaign is marked, and the client's own isn't"
     with scenarios {
-  files = Files {
+  files = Files.of_rows(
     licenses: """
       L1,beach,DE,print,any,any,100
       L2,family,FR,print,2027-01-01,2027-04-30,unlimited
@@ -305,7 +305,7 @@ test "a request that's also for another campaign is marked, and the client's own
       page,beach;family,
       """,
     options: "--campaign Summer",
-  }
+  )
 
   report = """
     Cleared: 0 of 1 placement
@@ -335,20 +335,16 @@ test "a request that's also for another campaign is marked, and the client's own
 test "a request that only chosen campaigns share isn't marked, in files that just look like slips"
     with scenarios {
   files = Files {
-    licenses: """
-      L1,beach,DE,print;exceptional formats,any,any,100
-      """,
+    licenses: licenses_csv("L1,beach,DE,print;exceptional formats,any,any,100"),
     placements: """
+      {placements_header},note
       P1,Summer,Beach,DE,print,2027-05-01,2027-05-01,120,"Round 2:
       bigger logo, warmer sky"
       P2,Outlet,Beach,de,Print,2027-05-01,2027-05-01,110,\"\"\"\"
       P3,Winter,Beach,DE,print,2027-05-01,2027-05-01,100,
       """,
-    layouts: """
-      Beach,beach,
-      """,
+    layouts: layouts_csv("Beach,beach,"),
     options: "--campaign Summer --campaign Outlet",
-    more_headings: ",note",
   }
 
   report = """

@@ -3,14 +3,7 @@ import server/scenarios
 import ../testing/files { Files }
 
 test "licenses and ads name groups, in any case and to any depth" with scenarios {
-  files = Files {
-    groups: """
-      Europe,country,DACH;FR
-      DACH,country,DE;AT;CH
-      europe,Country,UK
-      Print,medium,magazine;newspaper
-      digital,medium,web;social
-      """,
+  files = Files.of_rows(
     licenses: """
       L1,beach,EUROPE,print;web,2027-01-01,2027-12-31,1000
       L2,logo,any,any,any,any,unlimited
@@ -25,7 +18,14 @@ test "licenses and ads name groups, in any case and to any depth" with scenarios
       page,beach;logo,
       spread,family,page
       """,
-  }
+    groups: """
+      Europe,country,DACH;FR
+      DACH,country,DE;AT;CH
+      europe,Country,UK
+      Print,medium,magazine;newspaper
+      digital,medium,web;social
+      """,
+  )
 
   report = """
     Cleared: 2 of 2 placements
@@ -53,13 +53,7 @@ test "licenses and ads name groups, in any case and to any depth" with scenarios
 }
 
 test "a request names a group that's wholly lacking, and otherwise its members" with scenarios {
-  files = Files {
-    groups: """
-      DACH,country,DE;AT;CH
-      Europe,country,DACH;FR;UK
-      Alps,country,CH;IT;FR
-      print,medium,magazine;newspaper
-      """,
+  files = Files.of_rows(
     licenses: """
       L1,beach,FR,print,any,any,unlimited
       L2,family,AT,newspaper,any,any,unlimited
@@ -76,7 +70,13 @@ test "a request names a group that's wholly lacking, and otherwise its members" 
       b,family,
       c,skyline,
       """,
-  }
+    groups: """
+      DACH,country,DE;AT;CH
+      Europe,country,DACH;FR;UK
+      Alps,country,CH;IT;FR
+      print,medium,magazine;newspaper
+      """,
+  )
 
   report = """
     Cleared: 0 of 5 placements
@@ -112,28 +112,21 @@ test "a request names a group that's wholly lacking, and otherwise its members" 
 }
 
 test "a group that contains itself is a mistake in the groups file" with scenarios {
-  files = Files {
+  files = Files.of_rows(
+    licenses: "L1,beach,any,any,any,any,unlimited",
+    placements: "P1,Spring,a,US,print,2027-03-01,2027-03-01,100",
+    layouts: "a,beach,",
     groups: """
       Americas,country,US;Latin America
       Latin America,country,MX;americas
       """,
-    licenses: "L1,beach,any,any,any,any,unlimited",
-    placements: "P1,Spring,a,US,print,2027-03-01,2027-03-01,100",
-    layouts: "a,beach,",
-  }
+  )
 
   files.expect_mistake(`groups.csv: a group contains itself: AMERICAS > LATIN AMERICA > AMERICAS`)
 }
 
 test "what's excepted isn't permitted, and a request lifts the exception" with scenarios {
-  files = Files {
-    groups: """
-      North America,country,US;CA
-      DACH,country,DE;AT;CH
-      Europe,country,DACH;FR;UK
-      Asia,country,JP;KR
-      channels,medium,print;web;tv
-      """,
+  files = Files.of_rows(
     licenses: """
       L1,beach,any except North America,any EXCEPT tv,any,any,unlimited
       L2,family,Europe except CH;US,channels,any,any,unlimited
@@ -152,7 +145,14 @@ test "what's excepted isn't permitted, and a request lifts the exception" with s
       b,family,
       c,logo,
       """,
-  }
+    groups: """
+      North America,country,US;CA
+      DACH,country,DE;AT;CH
+      Europe,country,DACH;FR;UK
+      Asia,country,JP;KR
+      channels,medium,print;web;tv
+      """,
+  )
 
   report = """
     Cleared: 3 of 6 placements
@@ -192,13 +192,7 @@ test "what's excepted isn't permitted, and a request lifts the exception" with s
 }
 
 test "copies of a group count once, and room is made for them as for any others" with scenarios {
-  files = Files {
-    groups: """
-      DACH,country,DE;AT;CH
-      Europe,country,DACH;FR
-      print,medium,magazine;newspaper
-      digital,medium,web
-      """,
+  files = Files.of_rows(
     licenses: """
       L1,beach,Europe,print,2027-01-01,2027-06-30,1000
       L2,beach,DACH except CH,magazine,2027-01-01,2027-06-30,unlimited
@@ -209,7 +203,13 @@ test "copies of a group count once, and room is made for them as for any others"
       P3,Summer,a,Europe,print,2027-06-29,2027-07-08,1000
       """,
     layouts: "a,beach,",
-  }
+    groups: """
+      DACH,country,DE;AT;CH
+      Europe,country,DACH;FR
+      print,medium,magazine;newspaper
+      digital,medium,web
+      """,
+  )
 
   report = """
     Cleared: 2 of 3 placements
@@ -246,12 +246,12 @@ test "copies of a group count once, and room is made for them as for any others"
 }
 
 test "a misspelled exception is a mistake" with scenarios {
-  files = Files {
-    groups: "North America,country,US;CA",
+  files = Files.of_rows(
     licenses: "L1,beach,any except USA,any,any,any,unlimited",
     placements: "P1,Spring,a,US,print,2027-03-01,2027-03-01,100",
     layouts: "a,beach,",
-  }
+    groups: "North America,country,US;CA",
+  )
 
   files.expect_mistake(
     `licenses.csv:2: "USA" isn't a group or a member of its kind in the groups file`
@@ -259,11 +259,11 @@ test "a misspelled exception is a mistake" with scenarios {
 }
 
 test "an exception is a mistake without the option" with scenarios {
-  files = Files {
+  files = Files.of_rows(
     licenses: "L1,beach,any except US,any,any,any,unlimited",
     placements: "P1,Spring,a,US,print,2027-03-01,2027-03-01,100",
     layouts: "a,beach,",
-  }
+  )
 
   files.expect_mistake(
     `licenses.csv:2: "except" needs a --groups file that has groups of countries`
@@ -272,8 +272,7 @@ test "an exception is a mistake without the option" with scenarios {
 
 test "a row that the licenses only permit between them is to be split, and still gets a request"
     with scenarios {
-  files = Files {
-    groups: "DACH,country,DE;AT;CH",
+  files = Files.of_rows(
     licenses: """
       L1,beach,CH,print,2027-01-01,2027-03-31,unlimited
       L2,beach,DE;AT,print,2027-01-01,2027-12-31,unlimited
@@ -292,7 +291,8 @@ test "a row that the licenses only permit between them is to be split, and still
       a,beach,
       b,family,
       """,
-  }
+    groups: "DACH,country,DE;AT;CH",
+  )
 
   report = """
     Cleared: 1 of 4 placements

@@ -1,58 +1,10 @@
-// Worked cases, from the rows of the files to the report's text.
-import ../clearance { clear }
-import ../input { read_layouts, read_licenses, read_placements }
-import ../report { report }
+// Worked cases of making room for a request, which run the real main on a simulated machine.
+import server/scenarios
+import ../testing/files { Files }
 
-// Takes the rows of two files, whose one layout is "ad". Leaves off the report's last line break.
-fn report_on(licenses: Str, placements: Str) -> Text {
-  catalog = read_licenses("license,picture,countries,media,from,to,copies\n{licenses}")
-  ledger = clear(
-    catalog,
-    read_placements(
-      "placement,campaign,layout,country,medium,from,to,copies\n{placements}",
-      read_layouts("layout,pictures,layouts\nad,beach,\n", catalog),
-    ),
-  )
-  report(ledger).trim_suffix("\n")
-}
+const layouts = "ad,beach,"
 
-test "billboards with a row for each license's term count in full against each" {
-  licenses = """
-    L1,beach,DE,outdoor,2027-01-01,2027-01-31,3
-    L2,beach,DE,outdoor,2027-02-01,2027-12-31,1
-    """
-  placements = """
-    P1,Summer,ad,DE,outdoor,2027-01-01,2027-01-31,3
-    P1,Summer,ad,DE,outdoor,2027-02-01,2027-12-31,3
-    """
-  expect report_on(licenses, placements) == """
-    Cleared: 0 of 1 placement
-
-    PLACEMENTS
-    placement  campaign  layout  status
-    P1         Summer    ad      NOT CLEARED
-
-    UNCOVERED USES
-    placement  picture  found in  country  medium   dates                     copies  why
-    P1         beach    ad        DE       outdoor  2027-02-01 to 2027-12-31       2  used up: L2
-
-    EXTENSIONS TO REQUEST
-    license  picture  ask for        placements
-    L2       beach    2 more copies  P1
-
-    PRINT RUNS
-    license  picture  allowed  used  left  campaigns
-    L1       beach          3     3     0  Summer 3
-    L2       beach          1     1     0  Summer 1
-
-    ASSIGNMENTS
-    placement  picture  found in  country  medium   dates                     copies  license
-    P1         beach    ad        DE       outdoor  2027-01-01 to 2027-01-31       3  L1
-    P1         beach    ad        DE       outdoor  2027-02-01 to 2027-12-31       1  L2
-    """
-}
-
-test "a request doesn't ask for copies that a license we never needed can take" {
+test "a request doesn't ask for copies that a license we never needed can take" with scenarios {
   licenses = """
     L1,beach,DE;AT,print,2027-01-01,2027-12-31,1000
     L2,beach,DE,print,2027-01-01,2027-12-31,unlimited
@@ -62,7 +14,7 @@ test "a request doesn't ask for copies that a license we never needed can take" 
     P2,Summer,ad,DE,print,2027-05-01,2027-05-01,900
     P3,Summer,ad,AT,web,2027-05-01,2027-05-01,500
     """
-  expect report_on(licenses, placements) == """
+  report = """
     Cleared: 2 of 3 placements
 
     PLACEMENTS
@@ -92,9 +44,10 @@ test "a request doesn't ask for copies that a license we never needed can take" 
     P1         beach    ad        AT       print   2027-05-01     100  L1
     P2         beach    ad        DE       print   2027-05-01     900  L1
     """
+  Files.of_rows(licenses, placements, layouts).expect_report(1, report)
 }
 
-test "copies move only on the days that the other license permits" {
+test "copies move only on the days that the other license permits" with scenarios {
   licenses = """
     L2,beach,DE,print,2027-05-07,2027-12-31,unlimited
     L1,beach,DE;AT,print,2027-01-01,2027-12-31,1000
@@ -104,7 +57,7 @@ test "copies move only on the days that the other license permits" {
     P2,Summer,ad,DE,print,2027-05-01,2027-05-09,900
     P3,Summer,ad,AT,web,2027-05-01,2027-05-01,500
     """
-  expect report_on(licenses, placements) == """
+  report = """
     Cleared: 2 of 3 placements
 
     PLACEMENTS
@@ -135,9 +88,10 @@ test "copies move only on the days that the other license permits" {
     P2         beach    ad        DE       print   2027-05-01 to 2027-05-06     600  L1
     P2         beach    ad        DE       print   2027-05-07 to 2027-05-09     300  L1
     """
+  Files.of_rows(licenses, placements, layouts).expect_report(1, report)
 }
 
-test "a license that takes copies may pass its own on to a third" {
+test "a license that takes copies may pass its own on to a third" with scenarios {
   licenses = """
     L1,beach,DE;AT,print,2027-01-01,2027-12-31,1000
     L2,beach,DE;FR,print,2027-01-01,2027-12-31,1000
@@ -150,7 +104,7 @@ test "a license that takes copies may pass its own on to a third" {
     P4,Summer,ad,BE,print,2027-05-01,2027-05-01,100
     P5,Summer,ad,AT,web,2027-05-01,2027-05-01,500
     """
-  expect report_on(licenses, placements) == """
+  report = """
     Cleared: 4 of 5 placements
 
     PLACEMENTS
@@ -182,9 +136,10 @@ test "a license that takes copies may pass its own on to a third" {
     P3         beach    ad        FR       print   2027-05-01   1,000  L2
     P4         beach    ad        BE       print   2027-05-01     100  L3
     """
+  Files.of_rows(licenses, placements, layouts).expect_report(1, report)
 }
 
-test "of the spare licenses that could make room, the last ones aren't kept" {
+test "of the spare licenses that could make room, the last ones aren't kept" with scenarios {
   licenses = """
     L1,beach,DE;AT,print,2027-01-01,2027-12-31,1000
     L2,beach,DE,print,2027-01-01,2027-12-31,300
@@ -196,7 +151,7 @@ test "of the spare licenses that could make room, the last ones aren't kept" {
     P2,Summer,ad,DE,print,2027-05-01,2027-05-01,900
     P3,Summer,ad,AT,web,2027-05-01,2027-05-01,500
     """
-  expect report_on(licenses, placements) == """
+  report = """
     Cleared: 2 of 3 placements
 
     PLACEMENTS
@@ -228,9 +183,10 @@ test "of the spare licenses that could make room, the last ones aren't kept" {
     P1         beach    ad        AT       print   2027-05-01     100  L1
     P2         beach    ad        DE       print   2027-05-01     900  L1
     """
+  Files.of_rows(licenses, placements, layouts).expect_report(1, report)
 }
 
-test "room that could lower either request goes to the earlier license first" {
+test "room that could lower either request goes to the earlier license first" with scenarios {
   licenses = """
     L1,beach,DE;AT,print,2027-01-01,2027-12-31,1000
     L2,beach,FR;BE,print,2027-01-01,2027-12-31,1000
@@ -244,7 +200,7 @@ test "room that could lower either request goes to the earlier license first" {
     P5,Summer,ad,BE,tv,2027-05-01,2027-05-01,500
     P6,Summer,ad,AT,web,2027-05-01,2027-05-01,500
     """
-  expect report_on(licenses, placements) == """
+  report = """
     Cleared: 4 of 6 placements
 
     PLACEMENTS
@@ -282,9 +238,10 @@ test "room that could lower either request goes to the earlier license first" {
     P3         beach    ad        BE       print   2027-05-01     100  L2
     P4         beach    ad        FR       print   2027-05-01     900  L2
     """
+  Files.of_rows(licenses, placements, layouts).expect_report(1, report)
 }
 
-test "a spare license isn't kept for a request that has room without it" {
+test "a spare license isn't kept for a request that has room without it" with scenarios {
   licenses = """
     L1,beach,DE;AT,print,2027-01-01,2027-12-31,1500
     L2,beach,DE,print,2027-01-01,2027-12-31,unlimited
@@ -294,7 +251,7 @@ test "a spare license isn't kept for a request that has room without it" {
     P2,Summer,ad,DE,print,2027-05-01,2027-05-01,900
     P3,Summer,ad,AT,web,2027-05-01,2027-05-01,500
     """
-  expect report_on(licenses, placements) == """
+  report = """
     Cleared: 2 of 3 placements
 
     PLACEMENTS
@@ -324,9 +281,11 @@ test "a spare license isn't kept for a request that has room without it" {
     P1         beach    ad        AT       print   2027-05-01     100  L1
     P2         beach    ad        DE       print   2027-05-01     900  L1
     """
+  Files.of_rows(licenses, placements, layouts).expect_report(1, report)
 }
 
-test "a license's own uncovered copies count against it, so an earlier request can't push them out" {
+test "a license's own uncovered copies count against it, so an earlier request can't push them out"
+    with scenarios {
   licenses = """
     L1,beach,DE;AT,print,2027-01-01,2027-12-31,1000
     L2,beach,DE;FR,print,2027-01-01,2027-12-31,600
@@ -337,13 +296,13 @@ test "a license's own uncovered copies count against it, so an earlier request c
     P3,Summer,ad,AT,web,2027-05-01,2027-05-01,500
     P4,Summer,ad,FR,tv,2027-05-01,2027-05-01,400
     """
-  expect report_on(licenses, placements).contains("""
+  expect Files.of_rows(licenses, placements, layouts).run().stdout.contains("""
     L1       beach    add media web; 300 more copies  P3
     L2       beach    add media tv                    P4
     """)
 }
 
-test "no copy moves on the strength of a country that's only been requested" {
+test "no copy moves on the strength of a country that's only been requested" with scenarios {
   licenses = """
     L1,beach,DE,print,2027-01-01,2027-06-30,1000
     L2,beach,FR,print,2027-01-01,2027-12-31,unlimited
@@ -353,7 +312,7 @@ test "no copy moves on the strength of a country that's only been requested" {
     P2,Summer,ad,DE,web,2027-05-01,2027-05-01,500
     P3,Summer,ad,DE,print,2027-12-01,2027-12-01,10
     """
-  expect report_on(licenses, placements).contains("""
+  expect Files.of_rows(licenses, placements, layouts).run().stdout.contains("""
     L1       beach    add media web; 500 more copies  P2
     L2       beach    add countries DE                P3
     """)

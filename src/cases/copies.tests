@@ -1,0 +1,41 @@
+// Worked cases of how copies are counted and shared out, which run the real main on a simulated
+// machine.
+import server/scenarios
+import ../testing/files { Files }
+
+test "billboards with a row for each license's term count in full against each" with scenarios {
+  licenses = """
+    L1,beach,DE,outdoor,2027-01-01,2027-01-31,3
+    L2,beach,DE,outdoor,2027-02-01,2027-12-31,1
+    """
+  placements = """
+    P1,Summer,ad,DE,outdoor,2027-01-01,2027-01-31,3
+    P1,Summer,ad,DE,outdoor,2027-02-01,2027-12-31,3
+    """
+  report = """
+    Cleared: 0 of 1 placement
+
+    PLACEMENTS
+    placement  campaign  layout  status
+    P1         Summer    ad      NOT CLEARED
+
+    UNCOVERED USES
+    placement  picture  found in  country  medium   dates                     copies  why
+    P1         beach    ad        DE       outdoor  2027-02-01 to 2027-12-31       2  used up: L2
+
+    EXTENSIONS TO REQUEST
+    license  picture  ask for        placements
+    L2       beach    2 more copies  P1
+
+    PRINT RUNS
+    license  picture  allowed  used  left  campaigns
+    L1       beach          3     3     0  Summer 3
+    L2       beach          1     1     0  Summer 1
+
+    ASSIGNMENTS
+    placement  picture  found in  country  medium   dates                     copies  license
+    P1         beach    ad        DE       outdoor  2027-01-01 to 2027-01-31       3  L1
+    P1         beach    ad        DE       outdoor  2027-02-01 to 2027-12-31       1  L2
+    """
+  Files.of_rows(licenses, placements, "ad,beach,").expect_report(1, report)
+}
