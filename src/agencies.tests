@@ -1,12 +1,9 @@
 // Small random agencies, their files, and a slow model of what they need. The model looks at
 // each day by itself, tries every set of licenses, and calls none of the program's code.
 import random
-import ./catalog { Catalog }
-import ./clearance { clear }
-import ./groups { GroupsByKind }
-import ./input { read_groups, read_layouts, read_licenses, read_placements }
 import ./ledger { Ledger }
 import ./sheet { InputError }
+import ./testing/files { Files, groups_csv }
 
 // A country or a medium is a position in one of these, and a set of them has a bit for each single
 // name. Only `everywhere` has the bit for "any". The names after that are groups.
@@ -238,8 +235,8 @@ fn scope_cell(set: Int, names: [Str; 7], shorthand: u64?) -> Text {
 }
 
 // The outer group comes first, and each member has a row of its own.
-pub fn Agency.groups_file(self) -> Text {
-  var text = "group,kind,members\n"
+fn Agency.group_rows(self) -> Text {
+  var text = ""
   for group in [6, 4, 5] {
     for member in members[group] {
       if @has_country_groups { text.add("{countries[group]},country,{countries[member]}\n") }
@@ -254,8 +251,8 @@ pub fn date_cell(day: Int) -> Text {
   if day == no_start or day == no_end { "any" } else { "2027-01-0{day}" }
 }
 
-pub fn Agency.licenses_file(self) -> Text {
-  var text = "license,picture,countries,media,from,to,copies\n"
+fn Agency.license_rows(self) -> Text {
+  var text = ""
   for at, bought in @licenses {
     limit = if bought.limit is some(copies) { "{copies}" } else { Text("unlimited") }
     seed = @shorthand.map(first => first + u64(at))
@@ -270,8 +267,8 @@ pub fn Agency.licenses_file(self) -> Text {
   text
 }
 
-pub fn Agency.layouts_file(self) -> Text {
-  var text = "layout,pictures,layouts\n"
+fn Agency.layout_rows(self) -> Text {
+  var text = ""
   for row in @contents {
     pictures = row.pictures.map(picture => "pic{picture}").join(";")
     text.add("lay{row.layout},{if pictures.is_empty() { "none" } else { pictures[..] }},")
@@ -282,8 +279,8 @@ pub fn Agency.layouts_file(self) -> Text {
 }
 
 // Every ad's first row comes before any ad's second, so that an ad's rows are apart.
-pub fn Agency.placements_file(self) -> Text {
-  var text = "placement,campaign,layout,country,medium,from,to,copies\n"
+fn Agency.placement_rows(self) -> Text {
+  var text = ""
   for row in 0..3 {
     for at, ad in @ads {
       booking = ad.bookings.get(row) else continue
@@ -296,25 +293,23 @@ pub fn Agency.placements_file(self) -> Text {
   text
 }
 
-fn Agency.groups(self) -> GroupsByKind { read_groups(@groups_file()) }
+pub fn Agency.files(self) -> Files {
+  files = Files.of_rows(@license_rows(), @placement_rows(), @layout_rows())
+  if not @has_country_groups and not @has_medium_groups { return files }
 
-pub fn Agency.cleared_with(self, catalog: Catalog) -> Ledger {
-  layouts = read_layouts(@layouts_file(), catalog)
-  clear(catalog, read_placements(@placements_file(), layouts, @groups()))
+  Files { ..files, groups: groups_csv(@group_rows()) }
 }
-
-pub fn Agency.cleared(self) -> Ledger { @cleared_with(read_licenses(@licenses_file(), @groups())) }
 
 pub fn for_agencies(seed: u64, verify: fn(Agency, Ledger) fails InputError) {
   var rng = random.new(seed)
   for round in 0..15 {
     agency = if round < 10 { random_agency(edit rng) } else { crowded_agency(edit rng) }
-    verify(agency, agency.cleared())
+    verify(agency, agency.files().cleared())
   }
 
   for round in 0..6 {
     plain = if round < 3 { random_agency(edit rng) } else { crowded_agency(edit rng) }
     agency = with_groups(plain, edit rng)
-    verify(agency, agency.cleared())
+    verify(agency, agency.files().cleared())
   }
 }

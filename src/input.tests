@@ -1,21 +1,16 @@
+import ./testing/files { groups_csv, layouts_csv, licenses_csv, placements_csv }
+
+fn groups(rows: Str) -> GroupsByKind { read_groups(groups_csv(rows)) }
+
 fn licenses(rows: Str, group_rows: Str = "") -> List<License> {
-  read_licenses(
-    "license,picture,countries,media,from,to,copies\n{rows}",
-    groups(group_rows),
-  ).licenses
+  read_licenses(licenses_csv(rows), groups(group_rows)).licenses
 }
 
-fn layouts(rows: Str) -> Layouts { read_layouts("layout,pictures,layouts\n{rows}", Catalog([])) }
-
-fn groups(rows: Str) -> GroupsByKind { read_groups("group,kind,members\n{rows}") }
+fn layouts(rows: Str) -> Layouts { read_layouts(layouts_csv(rows), Catalog([])) }
 
 fn placements(rows: Str, group_rows: Str = "") -> List<Placement> {
-  header = "placement,campaign,layout,country,medium,from,to,copies"
-  read_placements(
-    "{header}\n{rows}",
-    layouts("poster,beach,\nposter,,inset\ninset,city,"),
-    groups(group_rows),
-  )
+  known = layouts("poster,beach,\nposter,,inset\ninset,city,")
+  read_placements(placements_csv(rows), known, groups(group_rows))
 }
 
 fn complaint<T>(attempt: fn() -> T fails InputError) -> Text {

@@ -65,7 +65,8 @@ fn without(licenses: [License], dropped: [Size]) -> Catalog {
 
 test "giving up the licenses that were never needed loses nothing" (seed: u64) {
   for_agencies(seed, (agency, ledger) => {
-    after = agency.cleared_with(without(ledger.catalog.licenses, ledger.unneeded_licenses()))
+    after =
+      agency.files().cleared_with(without(ledger.catalog.licenses, ledger.unneeded_licenses()))
     expect missing_copies(after) == missing_copies(ledger)
     expect after.outcomes.map(each => each.is_cleared())
       == ledger.outcomes.map(each => each.is_cleared())
@@ -86,6 +87,8 @@ test "the extensions clear everything, even without the other spare licenses" (s
       }
     }
 
-    expect agency.cleared_with(without(licenses, spare)).outcomes.all(each => each.is_cleared())
+    expect agency.files()
+      .cleared_with(without(licenses, spare)).outcomes
+      .all(each => each.is_cleared())
   })
 }

@@ -294,7 +294,7 @@ fn after_acting(agency: Agency, text: Str, requests: [Line]) -> Agency {
 }
 
 fn is_all_cleared(agency: Agency) -> Bool {
-  agency.cleared().outcomes.all(outcome => outcome.is_cleared())
+  agency.files().cleared().outcomes.all(outcome => outcome.is_cleared())
 }
 
 fn placements_of(request: Line) -> List<Int> {
@@ -596,7 +596,7 @@ fn added_in(asks: [Str], start: Str) -> Str {
 test "writing out the single names that each license permits changes nothing" (seed: u64) {
   for_agencies(seed, (agency, ledger) => {
     if agency.shorthand is none { return }
-    expect report(Agency { ..agency, shorthand: none }.cleared()) == report(ledger)
+    expect report(Agency { ..agency, shorthand: none }.files().cleared()) == report(ledger)
   })
 }
 
@@ -663,7 +663,7 @@ test "the random agencies have each thing that groups bring" {
   var met = Set<Text>()
   for seed in 0..30 {
     for_agencies(u64(seed), (agency, ledger) => {
-      text = agency.licenses_file() + report(ledger)
+      text = agency.files().licenses + report(ledger)
       for phrase in [
         "any except", "EU except", "add countries WEST", "add media screens", "split the",
       ] {

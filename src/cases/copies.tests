@@ -39,3 +39,22 @@ test "billboards with a row for each license's term count in full against each" 
     """
   Files.of_rows(licenses, placements, "ad,beach,").expect_report(1, report)
 }
+
+test "a print run isn't spent on copies that an unlimited license covers" with scenarios {
+  files = Files.of_rows(
+    licenses: """
+      run,beach,DE;AT,print,any,any,1000
+      flat,beach,DE,print,any,any,unlimited
+      """,
+    placements: """
+      P1,Alps,ad,AT,print,2027-03-01,2027-03-01,100
+      P2,Coast,ad,DE,print,2027-03-01,2027-03-01,5000
+      P3,Alps,ad,AT,web,2027-03-01,2027-03-01,500
+      """,
+    layouts: "ad,beach,",
+  )
+
+  printed = files.run().stdout
+  expect printed.contains("\nrun      beach      1,000   100   900  Alps 100\n")
+  expect printed.contains("\nrun      beach    add media web  P3\n")
+}
