@@ -366,3 +366,50 @@ test "a request that only chosen campaigns share isn't marked, in files that jus
     """
   files.expect_report(1, report)
 }
+
+test "licenses kept for another campaign are shown, but not one for an unplaced picture"
+    with scenarios {
+  files = Files.of_rows(
+    licenses: """
+      L1,beach,DE;AT,print,any,any,100
+      L2,beach,DE,print,any,any,100
+      L3,family,FR,web,any,any,unlimited
+      L4,family,DE,print,any,any,unlimited
+      L5,glacier,any,any,any,any,500
+      """,
+    placements: """
+      S1,Summer,page,DE,print,2027-05-01,2027-05-01,100
+      W1,Winter,banner,AT,web,2027-12-01,2027-12-01,40
+      W2,Winter,spot,FR,tv,2027-12-01,2027-12-01,9
+      """,
+    layouts: """
+      page,beach;family,
+      banner,beach,
+      spot,family,
+      """,
+    options: "--campaign Summer",
+  )
+
+  report = """
+    Cleared: 1 of 1 placement
+
+    PLACEMENTS
+    placement  campaign  layout  status
+    S1         Summer    page    cleared
+
+    LICENSES NEVER NEEDED
+    license  picture  why
+    L2       beach    other licenses cover its uses, but keep it for another campaign's extension
+    L3       family   no use is within its terms, but keep it for another campaign's extension
+
+    PRINT RUNS
+    license  picture  allowed  used  left  campaigns
+    L1       beach        100   100     0  Summer 100
+
+    ASSIGNMENTS
+    placement  picture  found in  country  medium  dates       copies  license
+    S1         beach    page      DE       print   2027-05-01     100  L1
+    S1         family   page      DE       print   2027-05-01     100  L4
+    """
+  files.expect_report(0, report)
+}

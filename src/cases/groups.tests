@@ -328,3 +328,51 @@ test "a row that the licenses only permit between them is to be split, and still
     """
   files.expect_report(1, report)
 }
+
+test "except beside punctuation is part of a group's name" with scenarios {
+  files = Files.of_rows(
+    licenses: "L1,beach,Europe (except UK) except CH,print;web,any,any,unlimited",
+    placements: """
+      P1,Spring,a,FR,print,2027-05-01,2027-05-01,10
+      P2,Spring,a,DACH,TV,2027-05-01,2027-05-01,20
+      P3,Spring,a,UK,web,2027-05-01,2027-05-01,30
+      P4,Spring,b,europe (except uk),Radio,2027-05-01,2027-05-01,40
+      """,
+    layouts: """
+      a,beach,
+      b,skyline,
+      """,
+    groups: """
+      Europe (except UK),country,DACH;FR
+      DACH,country,DE;AT;CH
+      Overseas,country,UK;US
+      """,
+  )
+
+  report = """
+    Cleared: 1 of 4 placements
+
+    PLACEMENTS
+    placement  campaign  layout  status
+    P1         Spring    a       cleared
+    P2         Spring    a       NOT CLEARED
+    P3         Spring    a       NOT CLEARED
+    P4         Spring    b       NOT CLEARED
+
+    UNCOVERED USES
+    placement  picture  found in  country             medium  dates       copies  why
+    P2         beach    a         DACH                tv      2027-05-01      20  outside each license's terms
+    P3         beach    a         UK                  web     2027-05-01      30  outside each license's terms
+    P4         skyline  b         EUROPE (EXCEPT UK)  radio   2027-05-01      40  no license
+
+    EXTENSIONS TO REQUEST
+    license  picture  ask for                                           placements
+    L1       beach    add countries CH, UK; add media tv                P2, P3
+    (new)    skyline  EUROPE (EXCEPT UK); radio; 2027-05-01; 40 copies  P4
+
+    ASSIGNMENTS
+    placement  picture  found in  country  medium  dates       copies  license
+    P1         beach    a         FR       print   2027-05-01      10  L1
+    """
+  files.expect_report(1, report)
+}

@@ -95,3 +95,22 @@ test "ditto marks can't hide an ad" with scenarios {
     "placements.csv:3: a cell that spans lines begins with a line break or a separator; is that a ditto mark?"
   )
 }
+
+test "a placement's later row can't be in another case" with scenarios {
+  var files = one_ad()
+  files.placements += "\nP2,Summer,page,DE,print,2027-05-01,2027-05-01,10"
+  files.placements += "\np1,Summer,page,FR,print,2027-05-01,2027-05-01,10"
+  files.expect_mistake("placements.csv:4: placement \"p1\" is also spelled \"P1\", {slip}")
+}
+
+test "a placement can't name its layout in another case" with scenarios {
+  var files = one_ad()
+  files.placements = files.placements.replace("page", "Page")
+  files.expect_mistake("placements.csv:2: layout \"Page\" is also spelled \"page\", {slip}")
+}
+
+test "a license can't be listed twice, even on the same terms" with scenarios {
+  var files = one_ad()
+  files.licenses += "\nL2,family,DE,print,any,any,100\nL1,beach,DE,any,any,any,unlimited"
+  files.expect_mistake(`licenses.csv:4: license "L1" is listed twice`)
+}
