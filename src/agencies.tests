@@ -2,7 +2,7 @@
 // each day by itself, tries every set of licenses, and calls none of the program's code.
 import random
 import ./ledger { Ledger }
-import ./sheet { InputError }
+import ./input/sheet { InputError }
 import ./testing/files { Files, groups_csv }
 
 // A country or a medium is a position in one of these, and a set of them has a bit for each single

@@ -1,12 +1,14 @@
 // Reads the files. A blank cell never grants a right: "any", "unlimited" and "none" have to be
 // written.
-import time { Date, DayNumber }
+import time { DayNumber }
 import unicode
 import ./catalog { Catalog }
 import ./division { Placement }
 import ./groups { Groups, GroupsByKind, Selection }
+import ./input/cells { is_no_picture, is_word, read_copies, read_list_cell, read_period }
+import ./input/names { Kind, country_name, known_name }
 import ./layouts { Layout, LayoutRow, Layouts, Picture, adds_up }
-import ./sheet { InputError, Row, each_row, names_in }
+import ./input/sheet { InputError, Row, each_row, names_in }
 import ./terms { Copies, License, Period, Run, Scope, any_name }
 
 part proofs/input
@@ -14,21 +16,6 @@ part proofs/input
 // The ends of the calendar stand for a license with no start or no end.
 const earliest_day: DayNumber = -719_528
 const latest_day: DayNumber = 2_932_896
-
-fn is_word(cell: Str, word: Str) -> Bool { cell.equals_no_case_ascii(word) }
-
-// A layout says this to have no pictures, so it can't be a picture's id too.
-fn is_no_picture(name: Str) -> Bool { is_word(name, "none") }
-
-// Countries and media match whatever their case, so each is kept in one spelling.
-fn medium_name(typed: Str) -> Text { unicode.name_key(typed) }
-
-fn country_name(typed: Str) -> Text {
-  if is_word(typed, any_name) { return any_name }
-
-  // Every id comes through here too, so ASCII takes a quicker way to the same answer.
-  if typed.is_ascii() { typed.upper_ascii() } else { unicode.upper(unicode.name_key(typed)) }
-}
 
 // Ids match exactly, so two that would match as countries are a slip that makes two things of one.
 fn id_key(id: Str) -> Text { country_name(id) }
@@ -94,31 +81,20 @@ fn split_at_except(cell: Str) -> List<Str> {
   parts
 }
 
-// Returns a cell that lists at least one name.
-fn read_list_cell(row: Row, column: Str) -> Text {
-  cell = row.cell(column)
-  if cell.has(',') {
-    fail row.error("put semicolons between {column}, not commas")
-  }
-
-  if row.list(column).is_empty() { fail row.error("the {column} cell is blank") }
-  cell
-}
-
 // Adds a row of the groups file to the other rows of its kind.
-fn read_group(row: Row, spell: fn(Str) -> Text, edit members: Map<Text, List<Text>>) {
+fn read_group(row: Row, kind: Kind, edit members: Map<Text, List<Text>>) {
   (group, listed) = (row.cell("group"), read_list_cell(row, "members"))
   if group.has(';') or group.has(',') { fail row.error("give each group a row of its own") }
   if split_at_except(group).size > 1 or split_at_except(listed).size > 1 {
     fail row.error("only a license can say \"except\"")
   }
 
-  names = names_in(listed).map(name => spell(name))
-  if spell(group) == any_name or names.has(any_name) {
+  names = names_in(listed).map(name => kind.spell(name))
+  if kind.spell(group) == any_name or names.has(any_name) {
     fail row.error("\"any\" can't be a group or a member")
   }
 
-  members.get_or_insert(spell(group), []).append(names)
+  members.get_or_insert(kind.spell(group), []).append(names)
 }
 
 pub fn read_groups(text: Str) -> GroupsByKind {
@@ -126,9 +102,9 @@ pub fn read_groups(text: Str) -> GroupsByKind {
   each_row(text, ["group", "kind", "members"], row => {
     kind = row.cell("kind")
     if is_word(kind, "country") {
-      read_group(row, country_name, edit countries)
+      read_group(row, :country, edit countries)
     } else if is_word(kind, "medium") {
-      read_group(row, medium_name, edit media)
+      read_group(row, :medium, edit media)
     } else {
       fail row.error("\"{kind}\" isn't a kind of group; write \"country\" or \"medium\"")
     }
@@ -141,14 +117,6 @@ pub fn read_groups(text: Str) -> GroupsByKind {
     message = "a group contains itself: {cycle.names.join(" > ")} > {cycle.names[0]}"
     fail InputError { line: none, message }
   }
-}
-
-// Once a kind has groups, a name that's unknown is refused, or a misspelled exception could clear
-// an ad.
-fn known_name(row: Row, typed: Str, spell: fn(Str) -> Text, groups: Groups) -> Text {
-  name = spell(typed)
-  if groups.is_empty() or name == any_name or groups.knows(name) { return name }
-  fail row.error("\"{typed}\" isn't a group or a member of its kind in the groups file")
 }
 
 // Returns the names before and after a cell's "except", as they were typed.
@@ -178,12 +146,14 @@ fn refuse_exceptions(row: Row, column: Str) {
   }
 }
 
-fn read_scope(row: Row, column: Str, spell: fn(Str) -> Text, groups: Frozen<Groups>) -> Scope {
+fn read_scope(row: Row, kind: Kind, all_groups: GroupsByKind) -> Scope {
+  column = kind.plural
+  groups = kind.groups_in(all_groups)
   (before, after) = read_lists(row, column)
   if groups.is_empty() { refuse_exceptions(row, column) }
 
-  listed = before.map(name => known_name(row, name, spell, groups))
-  excepted = after.map(name => known_name(row, name, spell, groups))
+  listed = before.map(name => known_name(row, name, kind, all_groups))
+  excepted = after.map(name => known_name(row, name, kind, all_groups))
   is_any = listed.has(any_name)
   if is_any and listed.size > 1 {
     fail row.error("\"any\" can't be listed with other {column}")
@@ -202,37 +172,13 @@ fn read_scope(row: Row, column: Str, spell: fn(Str) -> Text, groups: Frozen<Grou
   :among(selection)
 }
 
-fn read_single(row: Row, column: Str) -> Text {
-  name = row.cell(column)
-  if name.has(';') or name.has(',') {
-    fail row.error("give each {column} a row of its own, with its own copies")
+fn read_name(row: Row, kind: Kind, groups: GroupsByKind) -> Text {
+  typed = row.cell(kind.name)
+  if typed.has(';') or typed.has(',') {
+    fail row.error("give each {kind.name} a row of its own, with its own copies")
   }
 
-  name
-}
-
-// If there's an `open_end`, the cell may say "any" to mean that day.
-fn read_day(row: Row, column: Str, open_end: DayNumber?) -> DayNumber {
-  cell = row.cell(column)
-  if open_end is some(day) and is_word(cell, any_name) { return day }
-
-  date = Date.parse(cell) else fail row.error("\"{cell}\" isn't a date such as 2027-03-31")
-  date.day_number()
-}
-
-fn read_period(row: Row, open_start: DayNumber? = none, open_end: DayNumber? = none) -> Period {
-  first = read_day(row, "from", open_start)
-  last = read_day(row, "to", open_end)
-  if last < first { fail row.error("the to date is before the from date") }
-  Period { first, last }
-}
-
-fn read_copies(row: Row) -> Copies {
-  cell = row.cell("copies")
-  if cell.bytes.parse_digits(10) is some(copies) and copies >= 1 { return copies }
-  fail row.error(
-    "\"{cell}\" isn't a number of copies, in plain digits, from 1 to {Int.max_value()}"
-  )
+  known_name(row, typed, kind, groups)
 }
 
 pub fn read_licenses(text: Str, groups: GroupsByKind = GroupsByKind {}) -> Catalog {
@@ -261,8 +207,8 @@ pub fn read_licenses(text: Str, groups: GroupsByKind = GroupsByKind {}) -> Catal
     licenses.push(License {
       id,
       picture,
-      countries: read_scope(row, "countries", country_name, groups.countries),
-      media: read_scope(row, "media", medium_name, groups.media),
+      countries: read_scope(row, :country, groups),
+      media: read_scope(row, :medium, groups),
       period: read_period(row, earliest_day, latest_day),
       limit: if is_word(row.cell("copies"), "unlimited") { none } else { read_copies(row) },
     })
@@ -348,8 +294,8 @@ pub fn read_layouts(text: Str, catalog: Catalog) -> Layouts {
 
 fn read_run(row: Row, groups: GroupsByKind) -> Run {
   Run {
-    country: known_name(row, read_single(row, "country"), country_name, groups.countries),
-    medium: known_name(row, read_single(row, "medium"), medium_name, groups.media),
+    country: read_name(row, :country, groups),
+    medium: read_name(row, :medium, groups),
     period: read_period(row),
     copies: read_copies(row),
   }

@@ -10,7 +10,7 @@ import ./groups { GroupsByKind }
 import ./input { read_groups, read_layouts, read_licenses, read_placements }
 import ./ledger { Ledger }
 import ./report { report }
-import ./sheet { InputError }
+import ./input/sheet { InputError }
 
 // Matches advertising placements to picture licenses. Exits with 1 if any isn't cleared.
 data Options {
