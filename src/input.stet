@@ -6,7 +6,8 @@ import ./catalog { Catalog }
 import ./division { Placement }
 import ./groups { Groups, GroupsByKind, Selection }
 import ./input/cells { is_no_picture, is_word, read_copies, read_list_cell, read_period }
-import ./input/names { Kind, country_name, known_name }
+import ./input/ids { Ids, have_no_slip, is_slip }
+import ./input/names { Kind, known_name }
 import ./layouts { Layout, LayoutRow, Layouts, Picture, adds_up }
 import ./input/sheet { InputError, Row, each_row, names_in }
 import ./terms { Copies, License, Period, Run, Scope, any_name }
@@ -16,51 +17,6 @@ part proofs/input
 // The ends of the calendar stand for a license with no start or no end.
 const earliest_day: DayNumber = -719_528
 const latest_day: DayNumber = 2_932_896
-
-// Ids match exactly, so two that would match as countries are a slip that makes two things of one.
-fn id_key(id: Str) -> Text { country_name(id) }
-
-spec fn is_slip(one: Text, other: Text) -> Bool { one != other and id_key(one) == id_key(other) }
-
-spec fn have_no_slip(ids: [Text]) -> Bool {
-  every one in ids {
-    every other in ids { not is_slip(one, other) }
-  }
-}
-
-// Takes two ids that have the same key.
-fn refuse_slip(row: Row, kind: Str, id: Text, other: Text) {
-  if id == other { return }
-  fail row.error(
-    "{kind} \"{id}\" is also spelled \"{other}\", which differs only in case or encoding"
-  )
-}
-
-// The ids of one kind that have been read.
-type Ids { kind: Text, by_key: Map<Text, Text> }
-
-spec fn Ids.has(self, id: Text) -> Bool {
-  opaque
-
-  @by_key.get(id_key(id)) == id
-}
-
-fn Ids.new(kind: Str, ids: [Text] = []) -> Ids {
-  claim if have_no_slip(ids) {
-    every id in ids { result.has(id) }
-  }
-
-  Ids { kind, by_key: Map.of(ids, id => (id_key(id), id)) }
-}
-
-fn Ids.add(edit self, row: Row, id: Text) {
-  claim if succeeds { @has(id) }
-  claim every other: Text {
-    if (old self).has(other) { @has(other) }
-  }
-
-  refuse_slip(row, @kind, id, @by_key.get_or_insert_by(id_key(id), () => id))
-}
 
 // Returns the text before, between and after the places where "except" is a word of its own.
 fn split_at_except(cell: Str) -> List<Str> {
@@ -187,17 +143,12 @@ pub fn read_licenses(text: Str, groups: GroupsByKind = GroupsByKind {}) -> Catal
     have_no_slip(result.licenses.map(license => license.picture))
   }
 
-  var licenses = List<License>(), ids = Map<Text, Text>(), pictures = Ids("picture")
+  var licenses = List<License>(), ids = Ids("license"), pictures = Ids("picture")
   each_row(text, ["license", "picture", "countries", "media", "from", "to", "copies"], row => {
-    invariant every license in licenses {
-      ids.get(id_key(license.id)) == license.id and pictures.has(license.picture)
-    }
+    invariant every license in licenses { ids.has(license.id) and pictures.has(license.picture) }
 
     id = row.cell("license")
-    if ids.put(id_key(id), id) is some(earlier) {
-      refuse_slip(row, "license", id, earlier)
-      fail row.error("license \"{id}\" is listed twice")
-    }
+    if ids.add(row, id) < licenses.size { fail row.error("license \"{id}\" is listed twice") }
 
     picture = row.cell("picture")
     if picture.has(';') { fail row.error("a license is for one picture") }
@@ -301,6 +252,15 @@ fn read_run(row: Row, groups: GroupsByKind) -> Run {
   }
 }
 
+fn pictures_of(row: Row, layout: Text, layouts: Layouts) -> List<Picture> {
+  if layouts.pictures_in(layout) is some(pictures) { return pictures }
+
+  // Only an unknown layout can be a second spelling, so good files never pay for this.
+  var ids = Ids("layout", layouts.by_name.keys())
+  ids.add(row, layout)
+  fail row.error("there's no layout named \"{layout}\"")
+}
+
 // Rows with the same id are one placement, which has the position of its first row.
 pub fn read_placements(
   text: Str,
@@ -313,43 +273,32 @@ pub fn read_placements(
 
   claim if succeeds { have_no_slip(result.map(placement => placement.campaign)) }
 
-  var placements = Map<Text, Placement>(), pictures_by_layout = Map<Text, List<Picture>>()
-  var campaigns = Ids("campaign"), total_copies = 0
+  var placements = List<Placement>(), pictures_by_layout = Map<Text, List<Picture>>()
+  var ids = Ids("placement"), campaigns = Ids("campaign"), total_copies = 0
   columns = ["placement", "campaign", "layout", "country", "medium", "from", "to", "copies"]
   each_row(text, columns, row => {
     invariant every layout, pictures in pictures_by_layout { layouts.has_exactly(layout, pictures) }
-    invariant every _, placement in placements {
+    invariant every placement in placements {
       layouts.has_exactly(placement.layout, placement.pictures)
     }
 
-    invariant every _, placement in placements { campaigns.has(placement.campaign) }
+    invariant every placement in placements { campaigns.has(placement.campaign) }
 
     (id, campaign, layout) = (row.cell("placement"), row.cell("campaign"), row.cell("layout"))
     campaigns.add(row, campaign)
-    pictures = pictures_by_layout.get_or_insert_by(layout, () => {
-      layouts.pictures_in(layout) else {
-        for known, _ in layouts.by_name {
-          if id_key(known) == id_key(layout) { refuse_slip(row, "layout", layout, known) }
-        }
-
-        fail row.error("there's no layout named \"{layout}\"")
-      }
-    })
+    pictures = pictures_by_layout.get_or_insert_by(layout, () => pictures_of(row, layout, layouts))
 
     // Every total that's worked out later is part of this one, so none of them can overflow.
     run = read_run(row, groups)
     total_copies = total_copies.checked_add(run.copies)
       else fail row.error("the copies add up to more than {Int.max_value()}")
 
-    edit placement = placements.get_or_insert_by(id_key(id), () => Placement {
-      id,
-      campaign,
-      layout,
-      pictures,
-      runs: [],
-    })
+    at = ids.add(row, id)
+    if at == placements.size {
+      placements.push(Placement { id, campaign, layout, pictures, runs: [] })
+    }
 
-    refuse_slip(row, "placement", id, placement.id)
+    edit placement = placements[at]
     if placement.campaign != campaign or placement.layout != layout {
       fail row.error("placement \"{id}\" has another campaign or layout in an earlier row")
     }
@@ -357,5 +306,5 @@ pub fn read_placements(
     placement.runs.push(run)
   })
 
-  placements.values()
+  placements
 }
