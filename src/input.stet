@@ -1,11 +1,11 @@
 // Reads the files. A blank cell never grants a right: "any", "unlimited" and "none" have to be
 // written.
 import time { DayNumber }
-import unicode
 import ./catalog { Catalog }
 import ./division { Placement }
 import ./groups { Groups, GroupsByKind, Selection }
 import ./input/cells { is_no_picture, is_word, read_copies, read_list_cell, read_period }
+import ./input/exceptions { read_lists, refuse_exceptions, says_except }
 import ./input/ids { Ids, have_no_slip, is_slip }
 import ./input/names { Kind, known_name }
 import ./layouts { Layout, LayoutRow, Layouts, Picture, adds_up }
@@ -18,30 +18,11 @@ part proofs/input
 const earliest_day: DayNumber = -719_528
 const latest_day: DayNumber = 2_932_896
 
-// Returns the text before, between and after the places where "except" is a word of its own.
-fn split_at_except(cell: Str) -> List<Str> {
-  from cell
-
-  var parts = List<Str>(), part_start = 0, word_start = 0
-  for (at, char) in unicode.char_indices("{cell};") {
-    if char != ';' and not char.is_space() { continue }
-    if is_word(cell[word_start..at], "except") {
-      parts.push(cell[part_start..word_start])
-      part_start = at
-    }
-
-    word_start = at + char.utf8_size()
-  }
-
-  parts.push(cell[part_start..])
-  parts
-}
-
 // Adds a row of the groups file to the other rows of its kind.
 fn read_group(row: Row, kind: Kind, edit members: Map<Text, List<Text>>) {
   (group, listed) = (row.cell("group"), read_list_cell(row, "members"))
   if group.has(';') or group.has(',') { fail row.error("give each group a row of its own") }
-  if split_at_except(group).size > 1 or split_at_except(listed).size > 1 {
+  if says_except(group) or says_except(listed) {
     fail row.error("only a license can say \"except\"")
   }
 
@@ -72,33 +53,6 @@ pub fn read_groups(text: Str) -> GroupsByKind {
   }) catch cycle {
     message = "a group contains itself: {cycle.names.join(" > ")} > {cycle.names[0]}"
     fail InputError { line: none, message }
-  }
-}
-
-// Returns the names before and after a cell's "except", as they were typed.
-fn read_lists(row: Row, column: Str) -> (List<Text>, List<Text>) {
-  cell = read_list_cell(row, column)
-  match split_at_except(cell).map(list => names_in(list)) {
-    [listed] => (listed, [])
-    [[], _] | [_, []] => fail row.error("\"except\" needs a list of {column} on each side")
-    [listed, excepted] => (listed, excepted)
-    else => fail row.error("the {column} cell says \"except\" more than once")
-  }
-}
-
-fn is_between_words(char: Char) -> Bool {
-  not unicode.is_letter(char) and not unicode.is_digit(char)
-}
-
-// With no groups any name will do, so the names after one of these words would be licensed.
-fn refuse_exceptions(row: Row, column: Str) {
-  cell = unicode.nfc(row.cell(column))
-  needs = "a --groups file that has groups of"
-  for word in unicode.split_where(cell, is_between_words) {
-    if is_word(word, "except") { fail row.error("\"except\" needs {needs} {column}") }
-    if is_word(word, "excluding") {
-      fail row.error("write \"except\" for \"excluding\", with {needs} {column}")
-    }
   }
 }
 
