@@ -7,7 +7,10 @@ import system
 import ./campaigns { are_cleared, choose }
 import ./clearance { clear }
 import ./groups { GroupsByKind }
-import ./input { read_groups, read_layouts, read_licenses, read_placements }
+import ./input/groups_file { read_groups }
+import ./input/layouts_file { read_layouts }
+import ./input/licenses_file { read_licenses }
+import ./input/placements_file { read_placements }
 import ./ledger { Ledger }
 import ./report { report }
 import ./input/sheet { InputError }

@@ -2,7 +2,10 @@
 import ../catalog { Catalog }
 import ../division { Placement }
 import ../groups { GroupsByKind }
-import ../input { read_groups, read_layouts, read_licenses, read_placements }
+import ../input/groups_file { read_groups }
+import ../input/layouts_file { read_layouts }
+import ../input/licenses_file { read_licenses }
+import ../input/placements_file { read_placements }
 import ../input/sheet { InputError }
 import ../layouts { Layouts }
 import ../terms { License }

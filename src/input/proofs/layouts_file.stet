@@ -1,5 +1,5 @@
 // Why ids that have all been added to one `Ids` have no slip among them.
-part of input
+part of layouts_file
 
 proof fn has_no_slip(
   layouts: Layouts,
