@@ -6,32 +6,32 @@ import ./ledger { Entry, Ledger, Outcome }
 import ./sharing { Grant, PoolId, Sharing }
 import ./terms { Copies }
 
-// A use's call on the licenses, and how much of it has been met.
-type Request { pool: PoolId, wanted: Copies, reserved: Copies = 0 }
+// The copies that one use needs, and how many of them have been reserved.
+type Demand { pool: PoolId, wanted: Copies, reserved: Copies = 0 }
 
-fn Request.reserve_rest(edit self, edit sharing: Sharing) {
+fn Demand.reserve_rest(edit self, edit sharing: Sharing) {
   @reserved += sharing.reserve(@pool, @wanted - @reserved)
 }
 
 // Reserves every copy that one placement needs, or else none.
-fn reserve_in_full(edit sharing: Sharing, edit requests: List<Request>) {
-  if requests.any(request => sharing.preferred_license(request.pool) is none) { return }
+fn reserve_in_full(edit sharing: Sharing, edit demands: List<Demand>) {
+  if demands.any(demand => sharing.preferred_license(demand.pool) is none) { return }
 
   var fits = true
-  for edit request in requests {
-    request.reserve_rest(edit sharing)
-    fits = request.reserved == request.wanted
+  for edit demand in demands {
+    demand.reserve_rest(edit sharing)
+    fits = demand.reserved == demand.wanted
     if not fits { break }
   }
 
   if fits { return }
-  for edit request in requests {
-    _ = sharing.withdraw(request.pool, request.reserved)
-    request.reserved = 0
+  for edit demand in demands {
+    _ = sharing.withdraw(demand.pool, demand.reserved)
+    demand.reserved = 0
   }
 }
 
-fn Request.grants(self, edit sharing: Sharing) -> List<Grant> {
+fn Demand.grants(self, edit sharing: Sharing) -> List<Grant> {
   if @wanted > 0 { return sharing.withdraw(@pool, @reserved) }
 
   license = sharing.preferred_license(@pool) else return []
@@ -41,24 +41,21 @@ fn Request.grants(self, edit sharing: Sharing) -> List<Grant> {
 // Takes each placement's uses, in order of priority, and returns the grants for each of those uses.
 fn allocate(catalog: Catalog, uses: [List<Use>]) -> List<List<List<Grant>>> {
   var sharing = Sharing(catalog.licenses.map(license => license.limit))
-  var requests = uses.map(of_placement => {
-    of_placement.map(use => Request {
-      pool: sharing.pool_for(use.licenses),
-      wanted: use.run.copies,
-    })
+  var demands = uses.map(of_placement => {
+    of_placement.map(use => Demand { pool: sharing.pool_for(use.licenses), wanted: use.run.copies })
   })
 
   // A placement that can't be cleared anyway mustn't take copies from one that can. So it waits
   // for what's left, which keeps its shortfall as small as possible.
-  for edit of_placement in requests { reserve_in_full(edit sharing, edit of_placement) }
-  for edit of_placement in requests {
-    for edit request in of_placement { request.reserve_rest(edit sharing) }
+  for edit of_placement in demands { reserve_in_full(edit sharing, edit of_placement) }
+  for edit of_placement in demands {
+    for edit demand in of_placement { demand.reserve_rest(edit sharing) }
   }
 
   // Without this, a license would look needed just because the search happened to try it first.
   for license in reverse 0..catalog.licenses.size { _ = sharing.retire_if_spare(license) }
 
-  requests.map(of_placement => of_placement.map(request => request.grants(edit sharing)))
+  demands.map(of_placement => of_placement.map(demand => demand.grants(edit sharing)))
 }
 
 fn outcome_of(placement: Placement, uses: [Use], grants: [List<Grant>]) -> Outcome {

@@ -1,8 +1,8 @@
-// Shares out the licenses' copies, as a maximum flow that's built up one request at a time.
+// Shares out the licenses' copies, as a maximum flow that's built up one use's demand at a time.
 //
 // Uses that the same licenses permit are interchangeable, so they draw on one pool. Copies that
 // are reserved for a pool stay reserved, but they may move among its licenses to make room for
-// another pool. So an early request never shuts out a later one that could have fitted too.
+// another pool. So an early demand never shuts out a later one that could have fitted too.
 import ./terms { Copies }
 
 pub type PoolId = index of Sharing.pools

@@ -1,4 +1,4 @@
-test "a request gets what fits, from several licenses if need be" {
+test "a demand gets what fits, from several licenses if need be" {
   var sharing = Sharing([60, 30])
   pool = sharing.pool_for([0, 1])
   expect sharing.reserve(pool, 100) == 90
@@ -15,7 +15,7 @@ test "an unlimited license is used before a print run" {
   expect sharing.withdraw(pool, 10) == [Grant { license: 1, copies: 10 }]
 }
 
-test "earlier requests move along a chain to make room" {
+test "earlier demands move along a chain to make room" {
   var sharing = Sharing([10, 10, 10])
   first = sharing.pool_for([1, 2])
   second = sharing.pool_for([0, 1])
@@ -30,20 +30,20 @@ type Few = Int where 0 <= it <= 9
 type LicenseSet = Int where 0 <= it < 16
 
 // By the min-cut theorem, the most that fits is the least, over all sets of licenses, of their
-// limits plus the requests that can go elsewhere.
+// limits plus the demands that can go elsewhere.
 test "as many copies are reserved as could ever fit" (
   limits: [Few; 4],
-  requests: List<(LicenseSet, Few)>,
+  demands: List<(LicenseSet, Few)>,
 ) {
   var sharing = Sharing(limits.map(limit => some(Copies(limit)))), reserved = 0
-  for (set, copies) in requests {
+  for (set, copies) in demands {
     pool = sharing.pool_for([0, 1, 2, 3].filter(n => ((set >> n) & 1) == 1).map(n => Size(n)))
     reserved += sharing.reserve(pool, copies)
   }
 
   cuts = List.filled_by(16, cut => {
     [0, 1, 2, 3].sum(n => ((cut >> n) & 1) * limits[n])
-      + requests.sum(((set, copies)) => if (set | cut) == cut { 0 } else { copies })
+      + demands.sum(((set, copies)) => if (set | cut) == cut { 0 } else { copies })
   })
 
   expect cuts.min() == reserved
