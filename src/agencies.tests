@@ -100,7 +100,7 @@ pub fn random_agency(edit rng: random.Rng) -> Agency {
 }
 
 // One picture, whose print licenses overlap in some countries and are nearly used up. The ads in
-// other media need extensions, which then compete for what room there is.
+// other media need requests, which then compete for what room there is.
 fn crowded_agency(edit rng: random.Rng) -> Agency {
   licenses = List.filled_by(3 + rng.below(4), _ => Bought {
     picture: 0,

@@ -1,6 +1,6 @@
 // Picks out what a report for some campaigns may show. The whole agency is still cleared, since
 // its campaigns share the licenses.
-import ./extensions { Extension }
+import ./requests { Request }
 import ./ledger { Ledger, Outcome }
 
 // The campaigns that a report is for.
@@ -40,7 +40,7 @@ pub fn are_cleared(ledger: Ledger, chosen: Chosen) -> Bool {
 }
 
 // A request as a report shows it. If it's shared, it's also for placements that it doesn't name.
-pub data ShownRequest { extension: Extension, is_shared: Bool }
+pub data ShownRequest { request: Request, is_shared: Bool }
 
 // The chosen campaigns' placements, and the requests for them, in the agency's order.
 pub data Excerpt {
@@ -51,18 +51,18 @@ pub data Excerpt {
 
 pub fn Excerpt.has_picture(self, picture: Text) -> Bool { @pictures?.has(picture) else true }
 
-spec fn asks_the_same(one: Extension, other: Extension) -> Bool {
+spec fn asks_the_same(one: Request, other: Request) -> Bool {
   one.replaces == other.replaces and identical(one.wanted, other.wanted)
 }
 
-pub fn excerpt(ledger: Ledger, extensions: [Extension], chosen: Chosen) -> Excerpt {
+pub fn excerpt(ledger: Ledger, requests: [Request], chosen: Chosen) -> Excerpt {
   from ledger
   claim result.outcomes == ledger.outcomes.filter(outcome => chosen.has(outcome.placement.campaign))
 
   // No request names a placement that isn't one of those.
   claim if chosen is not :all {
-    every request in result.requests {
-      every id in request.extension.placements {
+    every shown in result.requests {
+      every id in shown.request.placements {
         any outcome in result.outcomes { outcome.placement.id == id }
       }
     }
@@ -70,23 +70,22 @@ pub fn excerpt(ledger: Ledger, extensions: [Extension], chosen: Chosen) -> Excer
 
   // None of them loses a request, and no request asks for less than it did.
   claim every outcome in result.outcomes {
-    every extension in extensions {
-      if extension.placements.has(outcome.placement.id) {
+    every request in requests {
+      if request.placements.has(outcome.placement.id) {
         any kept in result.requests {
-          kept.extension.placements.has(outcome.placement.id)
-            and asks_the_same(kept.extension, extension)
+          kept.request.placements.has(outcome.placement.id) and asks_the_same(kept.request, request)
         }
       }
     }
   }
 
   // A request is marked exactly if it's also for a placement that's left out.
-  claim every request in result.requests {
-    any extension in extensions {
-      asks_the_same(request.extension, extension)
-        and (every id in request.extension.placements { extension.placements.has(id) })
-        and request.is_shared
-          == (chosen is not :all and any id in extension.placements {
+  claim every shown in result.requests {
+    any request in requests {
+      asks_the_same(shown.request, request)
+        and (every id in shown.request.placements { request.placements.has(id) })
+        and shown.is_shared
+          == (chosen is not :all and any id in request.placements {
             every outcome in result.outcomes { outcome.placement.id != id }
           })
     }
@@ -98,26 +97,26 @@ pub fn excerpt(ledger: Ledger, extensions: [Extension], chosen: Chosen) -> Excer
   }
 
   if chosen is :all {
-    requests = extensions.map(extension => ShownRequest { extension, is_shared: false })
-    return Excerpt { outcomes, requests, pictures: none }
+    unshared = requests.map(request => ShownRequest { request, is_shared: false })
+    return Excerpt { outcomes, requests: unshared, pictures: none }
   }
 
   ids = Set.of(outcomes.map(outcome => outcome.placement.id))
   pictures = Set.of(outcomes.flat_map(outcome => outcome.placement.pictures.map(each => each.id)))
-  Excerpt { outcomes, requests: naming_only(extensions, ids), pictures }
+  Excerpt { outcomes, requests: naming_only(requests, ids), pictures }
 }
 
-// Returns the extensions that name any of these placements. Each asks for all that it did, but
+// Returns the requests that name any of these placements. Each asks for all that it did, but
 // names no other placement.
-fn naming_only(extensions: [Extension], ids: Set<Text>) -> List<ShownRequest> {
-  claim every request in result {
-    every id in request.extension.placements { ids.has(id) }
+fn naming_only(requests: [Request], ids: Set<Text>) -> List<ShownRequest> {
+  claim every shown in result {
+    every id in shown.request.placements { ids.has(id) }
   }
 
-  extensions
+  requests
     .map(each => ShownRequest {
-      extension: Extension { ..each, placements: each.placements.filter(id => ids.has(id)) },
+      request: Request { ..each, placements: each.placements.filter(id => ids.has(id)) },
       is_shared: each.placements.any(id => not ids.has(id)),
     })
-    .filter(each => not each.extension.placements.is_empty())
+    .filter(each => not each.request.placements.is_empty())
 }

@@ -1,7 +1,7 @@
 import ./catalog { Catalog }
 import ./clearance { clear }
 import ./division { Placement }
-import ./extensions { extensions_for }
+import ./requests { requests_in_place }
 import ./testing/samples { license, placement, run }
 
 fn ad(id: Str, campaign: Str, picture: Str = "beach") -> Placement {
@@ -36,13 +36,12 @@ test "an excerpt has its own placements, and names only those in a request that'
     ad("P5", "Summer"),
   ])
 
-  asked = extensions_for(ledger)
-  expect asked.map(extension => extension.placements) == [["P2", "P3", "P5"], ["P4"]]
+  asked = requests_in_place(ledger)
+  expect asked.map(request => request.placements) == [["P2", "P3", "P5"], ["P4"]]
 
   shown = excerpt(ledger, asked, :only(Set.of(["Summer"])))
   expect shown.outcomes.map(outcome => outcome.placement.id) == ["P2", "P5"]
-  expect shown.requests == [
-    ShownRequest { extension: Extension { ..asked[0], placements: ["P2", "P5"] }, is_shared: true },
-  ]
+  expect shown.requests
+    == [ShownRequest { request: Request { ..asked[0], placements: ["P2", "P5"] }, is_shared: true }]
   expect shown.has_picture("beach") and not shown.has_picture("sledge")
 }

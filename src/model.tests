@@ -2,7 +2,7 @@
 import ./agencies { Need, for_agencies }
 import ./catalog { Catalog }
 import ./ledger { Ledger }
-import ./requests { requests_for }
+import ./plan { plan_for }
 import ./terms { License }
 
 fn missing_copies(ledger: Ledger) -> List<Int> {
@@ -73,17 +73,17 @@ test "giving up the licenses that were never needed loses nothing" (seed: u64) {
   })
 }
 
-test "the extensions clear everything, even without the other spare licenses" (seed: u64) {
+test "the requests clear everything, even without the other spare licenses" (seed: u64) {
   for_agencies(seed, (agency, ledger) => {
-    requests = requests_for(ledger)
-    spare = ledger.unneeded_licenses().filter(at => not requests.to_keep.has(at))
+    plan = plan_for(ledger)
+    spare = ledger.unneeded_licenses().filter(at => not plan.to_keep.has(at))
     var licenses = copy ledger.catalog.licenses
-    for extension in requests.extensions {
-      if extension.replaces is some(at) {
-        expect extension.wanted != licenses[at]
-        licenses[at] = extension.wanted
+    for request in plan.requests {
+      if request.replaces is some(at) {
+        expect request.wanted != licenses[at]
+        licenses[at] = request.wanted
       } else {
-        licenses.push(extension.wanted)
+        licenses.push(request.wanted)
       }
     }
 

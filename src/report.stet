@@ -5,7 +5,7 @@ import ./campaigns { Chosen, Excerpt, excerpt }
 import ./catalog { Catalog }
 import ./division { Use }
 import ./ledger { Entry, Ledger }
-import ./requests { Requests, requests_for }
+import ./plan { Plan, plan_for }
 import ./splitting { is_permitted_if_split }
 import ./terms { License, Period }
 
@@ -124,17 +124,17 @@ fn describe_changes(held: License, wanted: License) -> Text {
 
 fn requests(catalog: Catalog, shown: Excerpt) -> Text {
   var rows = List<List<Text>>()
-  for request in shown.requests {
-    extension = request.extension
-    wanted = extension.wanted
-    (license, ask) = if extension.replaces is some(at) {
+  for each in shown.requests {
+    request = each.request
+    wanted = request.wanted
+    (license, ask) = if request.replaces is some(at) {
       (wanted.id, describe_changes(catalog.licenses[at], wanted))
     } else {
       (Text("(new)"), describe_new(wanted))
     }
 
-    mark = if request.is_shared { " (shared with another campaign)" } else { "" }
-    rows.push([license, wanted.picture, ask, "{extension.placements.join(", ")}{mark}"])
+    mark = if each.is_shared { " (shared with another campaign)" } else { "" }
+    rows.push([license, wanted.picture, ask, "{request.placements.join(", ")}{mark}"])
   }
 
   section("EXTENSIONS TO REQUEST", ["license", "picture", "ask for", "placements"], rows)
@@ -156,11 +156,11 @@ fn assignments(catalog: Catalog, shown: Excerpt) -> Text {
 
 // Returns the licenses to keep for a request that's shown. That's a license's own request if it has
 // one, and otherwise any for its picture.
-fn kept_for_shown(catalog: Catalog, asked: Requests, shown: Excerpt) -> Set<Size> {
-  extended = Set.of(asked.extensions.filter_map(extension => extension.replaces))
-  extended_here = Set.of(shown.requests.filter_map(request => request.extension.replaces))
-  pictures = Set.of(shown.requests.map(request => request.extension.wanted.picture))
-  asked.to_keep.filter(at => {
+fn kept_for_shown(catalog: Catalog, plan: Plan, shown: Excerpt) -> Set<Size> {
+  extended = Set.of(plan.requests.filter_map(request => request.replaces))
+  extended_here = Set.of(shown.requests.filter_map(each => each.request.replaces))
+  pictures = Set.of(shown.requests.map(each => each.request.wanted.picture))
+  plan.to_keep.filter(at => {
     if extended.has(at) {
       extended_here.has(at)
     } else {
@@ -170,7 +170,7 @@ fn kept_for_shown(catalog: Catalog, asked: Requests, shown: Excerpt) -> Set<Size
 }
 
 // Whether a license is needed, and why not, depends on the whole agency's uses.
-fn never_needed(ledger: Ledger, asked: Requests, shown: Excerpt) -> Text {
+fn never_needed(ledger: Ledger, plan: Plan, shown: Excerpt) -> Text {
   var placed_pictures = Set<Text>(), usable_licenses = Set<Size>()
   for outcome in ledger.outcomes {
     for entry in outcome.entries {
@@ -179,7 +179,7 @@ fn never_needed(ledger: Ledger, asked: Requests, shown: Excerpt) -> Text {
     }
   }
 
-  kept_here = kept_for_shown(ledger.catalog, asked, shown)
+  kept_here = kept_for_shown(ledger.catalog, plan, shown)
   var rows = List<List<Text>>()
   for at in ledger.unneeded_licenses() {
     license = ledger.catalog.licenses[at]
@@ -195,7 +195,7 @@ fn never_needed(ledger: Ledger, asked: Requests, shown: Excerpt) -> Text {
 
     advice = if kept_here.has(at) {
       ", but keep it for the extension above"
-    } else if asked.to_keep.has(at) {
+    } else if plan.to_keep.has(at) {
       ", but keep it for another campaign's extension"
     } else {
       ""
@@ -245,14 +245,14 @@ fn print_runs(ledger: Ledger, shown: Excerpt) -> Text {
 
 // It may go to a client, so take every campaign's name and placement's id from `shown`.
 pub fn report(ledger: Ledger, chosen: Chosen = :all) -> Text {
-  asked = requests_for(ledger)
-  shown = excerpt(ledger, asked.extensions, chosen)
+  plan = plan_for(ledger)
+  shown = excerpt(ledger, plan.requests, chosen)
   [
     summary(shown),
     placements(shown),
     uncovered(ledger.catalog, shown),
     requests(ledger.catalog, shown),
-    never_needed(ledger, asked, shown),
+    never_needed(ledger, plan, shown),
     print_runs(ledger, shown),
     assignments(ledger.catalog, shown),
   ].join("")

@@ -1,6 +1,6 @@
 import ./testing/samples { license }
 
-test "an extension names just what changes" {
+test "a request names just what changes" {
   held = license(10, 20, 100)
   expect describe_changes(held, license(9, 20, 101)) == "start on 1970-01-10; 1 more copy"
   expect describe_changes(held, License {

@@ -1,88 +1,163 @@
-// Lowers the extensions to the copies that are still lacking once room has been made, by moving
-// covered copies among the licenses that we hold. The ledger's own assignments don't change.
-import ./extensions { Extension, extensions_for }
-import ./ledger { Ledger }
-import ./sharing { Grant, Sharing }
-import ./terms { License }
+// Works out what to ask the licensors for, so that every placement can be cleared.
+import ./division { Use }
+import ./ledger { Entry, Ledger }
+import ./terms { Copies, License, Run, Scope }
 
-pub data Requests {
-  extensions: List<Extension>,
-  to_keep: Set<Size>,  // The licenses that were never needed, but that the extensions count on.
+// What to ask for: an extension of a license that we hold, or a new license.
+pub data Request {
+  replaces: Size?,  // The position of the license to extend, or none to buy a new one.
+  wanted: License,
+  copies_needed: Copies,
+  placements: List<Text> = [],
 }
 
-// Puts every copy where it counts before any is moved. A covered copy may then go to any license
-// that permits it on its present terms, but an uncovered one stays with the license to be extended.
-fn before_moving(ledger: Ledger, extensions: [Extension]) -> Sharing {
-  var sharing = Sharing(ledger.catalog.licenses.map(license => license.limit))
-  for outcome in ledger.outcomes {
-    for entry in outcome.entries {
-      for grant in entry.grants { sharing.restore(sharing.pool_for(entry.use.licenses), grant) }
+// Widens the terms just enough to permit the run, and to have room for the copies.
+fn Request.include(edit self, run: Run, copies: Copies) {
+  claim @wanted.permits(@wanted.picture, run) and @wanted.includes(old @wanted)
+  claim @copies_needed == old @copies_needed + copies
+  claim if @wanted.limit is some(limit) { @copies_needed <= limit }
+  claim @replaces == old @replaces and @placements == old @placements
+
+  @wanted.countries.add(run.country)
+  @wanted.media.add(run.medium)
+  @wanted.period = @wanted.period.including(run.period)
+  @copies_needed += copies
+  if @wanted.limit is some(limit) { @wanted.limit = max(limit, @copies_needed) }
+}
+
+// How much more would have to be asked for: how many of the countries, media and dates would
+// change, then how many days would be added, then how many single countries and media, and then
+// whether the print run would grow.
+fn Request.distance(self, run: Run, copies: Copies) -> (Int, Int, Int, Bool) {
+  added_days = @wanted.period.including(run.period).days() - @wanted.period.days()
+  added_countries = @wanted.countries.count_lacking(run.country)
+  added_media = @wanted.media.count_lacking(run.medium)
+  changes = Int(added_countries > 0) + Int(added_media > 0) + Int(added_days > 0)
+  grows = @wanted.limit is some(limit) and @copies_needed + copies > limit
+  (changes, added_days, added_countries + added_media, grows)
+}
+
+// Returns a request that changes nothing yet for each of the picture's licenses. If it has
+// none, this starts a new license.
+fn first_drafts(ledger: Ledger, entry: Entry) -> List<Request> {
+  claim every draft in result {
+    draft.wanted.picture == entry.use.picture.id and draft.keeps_rights(ledger.catalog.licenses)
+  }
+
+  picture = entry.use.picture.id
+  owned = ledger.catalog.for_picture(picture)
+  if not owned.is_empty() {
+    return owned.map(at => Request {
+      replaces: at,
+      wanted: ledger.catalog.licenses[at],
+      copies_needed: ledger.copies_used[at],
+    })
+  }
+
+  wanted = License {
+    id: "new",
+    picture,
+    countries: Scope.empty(ledger.catalog.groups.countries),
+    media: Scope.empty(ledger.catalog.groups.media),
+    period: entry.use.run.period,
+    limit: 0,
+  }
+
+  [Request { replaces: none, wanted, copies_needed: 0 }]
+}
+
+// Whether the request takes nothing away from the license that it replaces.
+pub spec fn Request.keeps_rights(self, licenses: [License]) -> Bool {
+  if @replaces is some(at) { at < licenses.size and @wanted.includes(licenses[at]) }
+}
+
+// Whether the request would permit all of the use by itself, and names its placement.
+pub spec fn Request.answers(self, placement: Text, use: Use) -> Bool {
+  @placements.has(placement)
+    and @wanted.picture == use.picture.id
+    and @wanted.countries.has(use.run.country)
+    and @wanted.media.has(use.run.medium)
+    and @wanted.period.first <= use.run.period.first
+    and use.run.period.last <= @wanted.period.last
+}
+
+spec fn is_answered(by_picture: Map<Text, List<Request>>, placement: Text, use: Use) -> Bool {
+  by_picture.get(use.picture.id) is some(drafts)
+    and any draft in drafts { draft.answers(placement, use) }
+}
+
+spec fn are_sound(by_picture: Map<Text, List<Request>>, licenses: [License]) -> Bool {
+  every picture, drafts in by_picture {
+    every draft in drafts {
+      draft.wanted.picture == picture and draft.keeps_rights(licenses)
+    }
+  }
+}
+
+// An uncovered use goes to the nearest license for its picture, as that's been extended so far.
+fn ask_for(
+  edit by_picture: Map<Text, List<Request>>,
+  ledger: Ledger,
+  placement: Text,
+  entry: Entry,
+) {
+  proved require are_sound(by_picture, ledger.catalog.licenses)
+  claim are_sound(by_picture, ledger.catalog.licenses)
+  claim is_answered(by_picture, placement, entry.use)
+  claim every id: Text {
+    every use: Use {
+      if is_answered(old by_picture, id, use) { is_answered(by_picture, id, use) }
     }
   }
 
-  // What's left of a license goes to its own extension, so making room never raises a request.
-  for extension in extensions {
-    license = extension.replaces else continue
-    limit = ledger.catalog.licenses[license].limit else continue
-    copies = min(extension.copies_needed, limit) - ledger.copies_used[license]
-    sharing.restore(sharing.pool_for([license]), Grant { license, copies })
+  (run, copies) = (entry.use.run, entry.missing_copies())
+  edit drafts = by_picture.get_or_insert_by(entry.use.picture.id, () => first_drafts(ledger, entry))
+  nearest =
+    drafts.find_min_by(draft => draft.distance(run, copies)) else panic("every picture has a draft")
+  edit request = drafts[nearest]
+  request.include(run, copies)
+  if request.placements.last() != placement { request.placements.push(placement) }
+}
+
+// Returns the drafts that some placement needs.
+fn in_use(by_picture: Map<Text, List<Request>>) -> List<Request> {
+  claim every _, drafts in by_picture {
+    every draft in drafts { draft.placements.is_empty() or result.has(draft) }
   }
 
-  sharing
-}
-
-// Whether the extension is the same as it was, but that it may ask for fewer copies.
-spec fn is_lowered(after: Extension, before: Extension) -> Bool {
-  after.replaces == before.replaces
-    and after.placements == before.placements
-    and identical(after.wanted, License { ..before.wanted, limit: after.wanted.limit })
-    and before.wanted.includes(after.wanted)
-}
-
-// Returns the extension without the copies that room can be made for.
-fn lowered(extension: Extension, licenses: [License], edit sharing: Sharing) -> Extension {
-  claim is_lowered(result, extension)
-  claim if extension.keeps_rights(licenses) { result.keeps_rights(licenses) }
-
-  license = extension.replaces else return extension
-  (some(held), some(wanted)) =
-    (licenses[license].limit, extension.wanted.limit) else return extension
-
-  moved = sharing.reserve(sharing.pool_for([license]), wanted - held)
-  Extension {
-    ..extension,
-    wanted: License { ..extension.wanted, limit: wanted - moved },
-    copies_needed: extension.copies_needed - moved,
-  }
-}
-
-// Goes from the last license to the first, and lets each go if the rest can take over its copies.
-fn licenses_to_keep(ledger: Ledger, extensions: [Extension], edit sharing: Sharing) -> Set<Size> {
-  to_extend = Set.of(extensions.filter_map(extension => extension.replaces))
-  var to_keep = Set<Size>()
-  for license in ledger.unneeded_licenses().reversed() {
-    if to_extend.has(license) or not sharing.retire_if_spare(license) { to_keep.add(license) }
+  claim every request in result {
+    any _, drafts in by_picture { drafts.has(request) }
   }
 
-  to_keep
+  by_picture.values().flat_map(drafts => drafts.filter(draft => not draft.placements.is_empty()))
 }
 
-pub fn requests_for(ledger: Ledger) -> Requests {
-  claim result.extensions.size == extensions_for(ledger).size
-  claim every at, before in extensions_for(ledger) { is_lowered(result.extensions[at], before) }
-  claim every extension in result.extensions { extension.keeps_rights(ledger.catalog.licenses) }
+// These ask for enough copies even if no covered copy is moved. A picture's requests are in the
+// order of its licenses.
+pub fn requests_in_place(ledger: Ledger) -> List<Request> {
+  claim every request in result { request.keeps_rights(ledger.catalog.licenses) }
   claim every outcome in ledger.outcomes {
     every entry in outcome.entries {
       entry.is_fully_granted()
-        or any extension in result.extensions { extension.answers(outcome.placement.id, entry.use) }
+        or any request in result { request.answers(outcome.placement.id, entry.use) }
     }
   }
 
-  in_place = extensions_for(ledger)
-  var sharing = before_moving(ledger, in_place)
+  var by_picture = Map<Text, List<Request>>()
+  for done, outcome in ledger.outcomes {
+    invariant are_sound(by_picture, ledger.catalog.licenses)
+    invariant every earlier in ledger.outcomes[..done] {
+      every entry in earlier.entries {
+        entry.is_fully_granted() or is_answered(by_picture, earlier.placement.id, entry.use)
+      }
+    }
 
-  // A picture's extensions are in the order of its licenses, so the earlier gets any room first.
-  extensions = in_place.map(extension => lowered(extension, ledger.catalog.licenses, edit sharing))
-  to_keep = licenses_to_keep(ledger, extensions, edit sharing)
-  Requests { extensions, to_keep }
+    for entry in outcome.entries {
+      if not entry.is_covered() {
+        ask_for(edit by_picture, ledger, outcome.placement.id, entry)
+      }
+    }
+  }
+
+  in_use(by_picture)
 }

@@ -6,15 +6,15 @@ import ./terms { any_name }
 
 // The licenses to ask for, with the positions of those that they replace.
 fn asked(licenses: List<License>, runs: List<Run>) -> List<(Size?, License)> {
-  extensions_for(clear(Catalog(licenses), [placement("beach", runs)]))
-    .map(extension => (extension.replaces, extension.wanted))
+  requests_in_place(clear(Catalog(licenses), [placement("beach", runs)]))
+    .map(request => (request.replaces, request.wanted))
 }
 
-test "a cleared placement needs no extension" {
+test "a cleared placement needs no request" {
   expect asked([license(1, 10, 100)], [run(1, 10, 100)]).is_empty()
 }
 
-test "copies that are left count toward an extension" {
+test "copies that are left count toward a request" {
   expect asked([license(1, 5, 100)], [run(1, 10, 100)]) == [(0, license(1, 10, 100))]
   expect asked([license(1, 5, 70)], [run(1, 10, 100)]) == [(0, license(1, 10, 100))]
 }
