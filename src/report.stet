@@ -7,7 +7,7 @@ import ./division { Use }
 import ./ledger { Entry, Ledger }
 import ./plan { Plan, plan_for }
 import ./splitting { is_permitted_if_split }
-import ./terms { License, Period }
+import ./terms { License, Period, Scope }
 
 // A column of numbers is aligned right.
 const number_headings: List<Text> = ["copies", "allowed", "used", "left"]
@@ -94,7 +94,9 @@ fn describe_new(wanted: License) -> Text {
     Text("unlimited")
   }
 
-  "{wanted.countries.names().join(", ")}; {wanted.media.names().join(", ")}; {dates(wanted.period)}; {copies}"
+  nothing = Scope.only([])
+  (countries, media) = (wanted.countries.added_to(nothing), wanted.media.added_to(nothing))
+  "{countries.join(", ")}; {media.join(", ")}; {dates(wanted.period)}; {copies}"
 }
 
 fn describe_changes(held: License, wanted: License) -> Text {
@@ -103,7 +105,7 @@ fn describe_changes(held: License, wanted: License) -> Text {
     ("countries", held.countries, wanted.countries),
     ("media", held.media, wanted.media),
   ] {
-    added = after.names().filter(name => not before.has(name))
+    added = after.added_to(before)
     if not added.is_empty() { changes.push("add {kind} {added.join(", ")}") }
   }
 

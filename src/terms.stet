@@ -64,11 +64,15 @@ pub fn Scope.add(edit self, name: Text) {
   }
 }
 
-// Returns names to ask for. They include all that have been added since the license was read.
-pub fn Scope.names(self) -> List<Text> {
+// Returns the names to ask for, to get this scope in place of the `held` one that it grew from by
+// `add`.
+pub fn Scope.added_to(self, held: Scope) -> List<Text> {
   match self {
-    :unrestricted => [any_name]
-    :only(names) => names
+    :unrestricted => if held is :unrestricted { [] } else { [any_name] }
+    :only(names) => names.filter(name => not held.has(name))
+
+    // Its singles alone can't say which groups were asked for, so a selection notes that as it
+    // grows.
     :among(selection) => selection.added
   }
 }
