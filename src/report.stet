@@ -4,9 +4,9 @@ import unicode
 import ./campaigns { Chosen, Excerpt, excerpt }
 import ./catalog { Catalog }
 import ./division { Use }
-import ./ledger { Entry, Ledger }
+import ./ledger { Ledger }
 import ./plan { Plan, plan_for }
-import ./splitting { is_permitted_if_split }
+import ./reasons { WhyUnneeded, unneeded_with_reasons, why_uncovered }
 import ./terms { License, Period, Scope }
 
 // A column of numbers is aligned right.
@@ -61,17 +61,13 @@ fn use_cells(placement_id: Text, use: Use, copies: Int) -> List<Text> {
   ]
 }
 
-fn why_uncovered(catalog: Catalog, entry: Entry) -> Text {
-  if catalog.for_picture(entry.use.picture.id).is_empty() { return "no license" }
-  if entry.use.licenses.is_empty() {
-    if is_permitted_if_split(catalog, entry.use.picture.id, entry.use.run) {
-      return "split the row: no one license permits it all"
-    }
-
-    return "outside each license's terms"
+fn describe_uncovered(catalog: Catalog, use: Use) -> Text {
+  match why_uncovered(catalog, use) {
+    :no_license => "no license"
+    :outside_terms => "outside each license's terms"
+    :needs_splitting => "split the row: no one license permits it all"
+    :used_up => "used up: {use.licenses.map(at => catalog.licenses[at].id).join(", ")}"
   }
-
-  "used up: {entry.use.licenses.map(at => catalog.licenses[at].id).join(", ")}"
 }
 
 fn uncovered(catalog: Catalog, shown: Excerpt) -> Text {
@@ -80,7 +76,7 @@ fn uncovered(catalog: Catalog, shown: Excerpt) -> Text {
     for entry in outcome.entries {
       if entry.is_covered() { continue }
       cells = use_cells(outcome.placement.id, entry.use, entry.missing_copies())
-      rows.push(cells + [why_uncovered(catalog, entry)])
+      rows.push(cells + [describe_uncovered(catalog, entry.use)])
     }
   }
 
@@ -171,29 +167,19 @@ fn kept_for_shown(catalog: Catalog, plan: Plan, shown: Excerpt) -> Set<Size> {
   })
 }
 
-// Whether a license is needed, and why not, depends on the whole agency's uses.
-fn never_needed(ledger: Ledger, plan: Plan, shown: Excerpt) -> Text {
-  var placed_pictures = Set<Text>(), usable_licenses = Set<Size>()
-  for outcome in ledger.outcomes {
-    for entry in outcome.entries {
-      placed_pictures.add(entry.use.picture.id)
-      usable_licenses.extend(entry.use.licenses)
-    }
-  }
+table describe_unneeded(why: WhyUnneeded) -> Str {
+  :covered_by_others  => "other licenses cover its uses"
+  :permits_no_use     => "no use is within its terms"
+  :picture_not_placed => "its picture is in no placement"
+}
 
+fn never_needed(ledger: Ledger, plan: Plan, shown: Excerpt) -> Text {
   kept_here = kept_for_shown(ledger.catalog, plan, shown)
   var rows = List<List<Text>>()
-  for at in ledger.unneeded_licenses() {
+  for unneeded in unneeded_with_reasons(ledger) {
+    at = unneeded.license
     license = ledger.catalog.licenses[at]
     if not shown.has_picture(license.picture) { continue }
-
-    why = if usable_licenses.has(at) {
-      "other licenses cover its uses"
-    } else if placed_pictures.has(license.picture) {
-      "no use is within its terms"
-    } else {
-      "its picture is in no placement"
-    }
 
     advice = if kept_here.has(at) {
       ", but keep it for the extension above"
@@ -203,7 +189,7 @@ fn never_needed(ledger: Ledger, plan: Plan, shown: Excerpt) -> Text {
       ""
     }
 
-    rows.push([license.id, license.picture, "{why}{advice}"])
+    rows.push([license.id, license.picture, "{describe_unneeded(unneeded.why)}{advice}"])
   }
 
   section("LICENSES NEVER NEEDED", ["license", "picture", "why"], rows)
