@@ -1,7 +1,11 @@
 // Picks out what a report for some campaigns may show. The whole agency is still cleared, since
 // its campaigns share the licenses.
-import ./requests { Request }
+import ./catalog { Catalog }
 import ./ledger { Ledger, Outcome }
+import ./plan { Plan }
+import ./reasons { Unneeded, WhyUnneeded, unneeded_with_reasons }
+import ./requests { Request }
+import ./terms { Copies, License }
 
 // The campaigns that a report is for.
 pub type Chosen = all | only(Set<Text>)
@@ -34,28 +38,41 @@ pub fn choose(names: [Text], ledger: Ledger) -> Chosen {
   :only(chosen)
 }
 
-// Whether every placement of the chosen campaigns is cleared.
-pub fn are_cleared(ledger: Ledger, chosen: Chosen) -> Bool {
-  ledger.outcomes.all(outcome => not chosen.has(outcome.placement.campaign) or outcome.is_cleared())
-}
-
 // A request as a report shows it. If it's shared, it's also for placements that it doesn't name.
 pub data ShownRequest { request: Request, is_shared: Bool }
 
-// The chosen campaigns' placements, and the requests for them, in the agency's order.
-pub data Excerpt {
-  outcomes: List<read Outcome>,
-  requests: List<ShownRequest>,
-  pictures: Set<Text>?,  // This is none for the whole agency, which also has unplaced pictures.
+// What to do with a license that was never needed. It may have to be kept for a request that the
+// report shows, or for one of another campaign's.
+pub type Advice = give_up | keep_for_shown | keep_for_another
+
+pub data ShownUnneeded { license: read License, why: WhyUnneeded, advice: Advice }
+
+// `used` is the whole agency's, so that the copies left really are there to use. `by_campaign` has
+// only the chosen campaigns.
+pub data PrintRun {
+  license: read License,
+  allowed: Copies,
+  used: Copies,
+  by_campaign: Map<Text, Int>,
 }
 
-pub fn Excerpt.has_picture(self, picture: Text) -> Bool { @pictures?.has(picture) else true }
+// All that a report may show, in the agency's order. It may go to a client, so it leaves out the
+// other campaigns and their placements.
+pub data Excerpt {
+  catalog: read Catalog,
+  outcomes: List<read Outcome>,
+  requests: List<ShownRequest>,
+  never_needed: List<ShownUnneeded>,
+  print_runs: List<PrintRun>,
+}
+
+pub fn Excerpt.is_cleared(self) -> Bool { @outcomes.all(outcome => outcome.is_cleared()) }
 
 spec fn asks_the_same(one: Request, other: Request) -> Bool {
   one.replaces == other.replaces and identical(one.wanted, other.wanted)
 }
 
-pub fn excerpt(ledger: Ledger, requests: [Request], chosen: Chosen) -> Excerpt {
+pub fn excerpt(ledger: Ledger, plan: Plan, chosen: Chosen) -> Excerpt {
   from ledger
   claim result.outcomes == ledger.outcomes.filter(outcome => chosen.has(outcome.placement.campaign))
 
@@ -70,7 +87,7 @@ pub fn excerpt(ledger: Ledger, requests: [Request], chosen: Chosen) -> Excerpt {
 
   // None of them loses a request, and no request asks for less than it did.
   claim every outcome in result.outcomes {
-    every request in requests {
+    every request in plan.requests {
       if request.placements.has(outcome.placement.id) {
         any kept in result.requests {
           kept.request.placements.has(outcome.placement.id) and asks_the_same(kept.request, request)
@@ -81,7 +98,7 @@ pub fn excerpt(ledger: Ledger, requests: [Request], chosen: Chosen) -> Excerpt {
 
   // A request is marked exactly if it's also for a placement that's left out.
   claim every shown in result.requests {
-    any request in requests {
+    any request in plan.requests {
       asks_the_same(shown.request, request)
         and (every id in shown.request.placements { request.placements.has(id) })
         and shown.is_shared
@@ -96,14 +113,15 @@ pub fn excerpt(ledger: Ledger, requests: [Request], chosen: Chosen) -> Excerpt {
     if chosen.has(outcome.placement.campaign) { outcomes.push(outcome) }
   }
 
-  if chosen is :all {
-    unshared = requests.map(request => ShownRequest { request, is_shared: false })
-    return Excerpt { outcomes, requests: unshared, pictures: none }
+  requests = match chosen {
+    :all => plan.requests.map(request => ShownRequest { request, is_shared: false })
+    :only(_) => naming_only(plan.requests, Set.of(outcomes.map(outcome => outcome.placement.id)))
   }
 
-  ids = Set.of(outcomes.map(outcome => outcome.placement.id))
-  pictures = Set.of(outcomes.flat_map(outcome => outcome.placement.pictures.map(each => each.id)))
-  Excerpt { outcomes, requests: naming_only(requests, ids), pictures }
+  never_needed =
+    with_advice(ledger.catalog, unneeded_to_show(ledger, chosen, outcomes), plan, requests)
+  print_runs = print_runs_of(ledger, outcomes)
+  Excerpt { catalog: ledger.catalog, outcomes, requests, never_needed, print_runs }
 }
 
 // Returns the requests that name any of these placements. Each asks for all that it did, but
@@ -119,4 +137,78 @@ fn naming_only(requests: [Request], ids: Set<Text>) -> List<ShownRequest> {
       is_shared: each.placements.any(id => not ids.has(id)),
     })
     .filter(each => not each.request.placements.is_empty())
+}
+
+// A client sees just the licenses for its own pictures. The agency also sees those for pictures
+// that are in no placement.
+fn unneeded_to_show(ledger: Ledger, chosen: Chosen, outcomes: [read Outcome]) -> List<Unneeded> {
+  unneeded = unneeded_with_reasons(ledger)
+  if chosen is :all { return unneeded }
+
+  pictures = Set.of(outcomes.flat_map(outcome => outcome.placement.pictures.map(each => each.id)))
+  unneeded.filter(each => pictures.has(ledger.catalog.licenses[each.license].picture))
+}
+
+// Returns the licenses to keep for a request that's shown. That's a license's own request if it has
+// one, and otherwise any for its picture.
+fn kept_for_shown(catalog: Catalog, plan: Plan, shown: [ShownRequest]) -> Set<Size> {
+  extended = Set.of(plan.requests.filter_map(request => request.replaces))
+  extended_here = Set.of(shown.filter_map(each => each.request.replaces))
+  pictures = Set.of(shown.map(each => each.request.wanted.picture))
+  plan.to_keep.filter(at => {
+    if extended.has(at) {
+      extended_here.has(at)
+    } else {
+      pictures.has(catalog.licenses[at].picture)
+    }
+  })
+}
+
+fn with_advice(
+  catalog: Catalog,
+  unneeded: [Unneeded],
+  plan: Plan,
+  shown: [ShownRequest],
+) -> List<ShownUnneeded> {
+  from catalog
+
+  kept_here = kept_for_shown(catalog, plan, shown)
+  var advised = List<ShownUnneeded>()
+  for each in unneeded {
+    advice: Advice = if kept_here.has(each.license) {
+      :keep_for_shown
+    } else if plan.to_keep.has(each.license) {
+      :keep_for_another
+    } else {
+      :give_up
+    }
+
+    advised.push(ShownUnneeded { license: catalog.licenses[each.license], why: each.why, advice })
+  }
+
+  advised
+}
+
+// Returns the print runs that these placements are assigned to, even for no copies.
+fn print_runs_of(ledger: Ledger, outcomes: [read Outcome]) -> List<PrintRun> {
+  from ledger
+
+  var shares = List.filled(ledger.catalog.licenses.size, Map<Text, Int>())
+  for outcome in outcomes {
+    for entry in outcome.entries {
+      for grant in entry.grants {
+        shares[grant.license].get_or_insert(outcome.placement.campaign, 0) += grant.copies
+      }
+    }
+  }
+
+  var print_runs = List<PrintRun>()
+  for at, by_campaign in take shares {
+    license = ledger.catalog.licenses[at]
+    allowed = license.limit else continue
+    if by_campaign.is_empty() { continue }
+    print_runs.push(PrintRun { license, allowed, used: ledger.copies_used[at], by_campaign })
+  }
+
+  print_runs
 }

@@ -1,7 +1,6 @@
-import ./catalog { Catalog }
 import ./clearance { clear }
 import ./division { Placement }
-import ./requests { requests_in_place }
+import ./plan { plan_for }
 import ./testing/samples { license, placement, run }
 
 fn ad(id: Str, campaign: Str, picture: Str = "beach") -> Placement {
@@ -36,12 +35,25 @@ test "an excerpt has its own placements, and names only those in a request that'
     ad("P5", "Summer"),
   ])
 
-  asked = requests_in_place(ledger)
-  expect asked.map(request => request.placements) == [["P2", "P3", "P5"], ["P4"]]
+  plan = plan_for(ledger)
+  expect plan.requests.map(request => request.placements) == [["P2", "P3", "P5"], ["P4"]]
 
-  shown = excerpt(ledger, asked, :only(Set.of(["Summer"])))
+  shown = excerpt(ledger, plan, :only(Set.of(["Summer"])))
   expect shown.outcomes.map(outcome => outcome.placement.id) == ["P2", "P5"]
-  expect shown.requests
-    == [ShownRequest { request: Request { ..asked[0], placements: ["P2", "P5"] }, is_shared: true }]
-  expect shown.has_picture("beach") and not shown.has_picture("sledge")
+  expect shown.requests == [
+    ShownRequest {
+      request: Request { ..plan.requests[0], placements: ["P2", "P5"] },
+      is_shared: true,
+    },
+  ]
+}
+
+test "a client sees the unneeded licenses for its own pictures, and the agency sees them all" {
+  expired = ["beach", "sledge", "glacier"].map(picture => License { ..license(20, 30), picture })
+  ledger = clear(Catalog(expired), [ad("P1", "Summer"), ad("P2", "Winter", "sledge")])
+  (chosen, pictures): (Chosen, Str) =
+    each((:only(Set.of(["Summer"])), "beach"), (:all, "beach sledge glacier"))
+
+  shown = excerpt(ledger, plan_for(ledger), chosen)
+  expect shown.never_needed.map(unneeded => unneeded.license.picture).join(" ") == pictures
 }

@@ -4,7 +4,7 @@
 import cli
 import io
 import system
-import ./campaigns { are_cleared, choose }
+import ./campaigns { choose, excerpt }
 import ./clearance { clear }
 import ./groups { GroupsByKind }
 import ./input/groups_file { read_groups }
@@ -12,6 +12,7 @@ import ./input/layouts_file { read_layouts }
 import ./input/licenses_file { read_licenses }
 import ./input/placements_file { read_placements }
 import ./ledger { Ledger }
+import ./plan { plan_for }
 import ./report { report }
 import ./input/sheet { InputError }
 
@@ -61,9 +62,10 @@ fn main() -> u8 {
     return io.report(2, "clearance: no placement has the campaign {system.unquoted_line(names)}")
   }
 
-  io.write_stdout(report(ledger, chosen)) catch e {
+  shown = excerpt(ledger, plan_for(ledger), chosen)
+  io.write_stdout(report(shown)) catch e {
     return io.report(3, "clearance: the report is incomplete: {e}")
   }
 
-  if are_cleared(ledger, chosen) { 0 } else { 1 }
+  if shown.is_cleared() { 0 } else { 1 }
 }

@@ -2,7 +2,7 @@
 import random
 import server/scenarios { CommandResult, run_command, start_command }
 import ./agencies { random_agency }
-import ./testing/files { Files, placements_csv }
+import ./testing/files { Files, agency_report, placements_csv }
 
 const example_licenses: [u8] = embed "../example/licenses.csv"
 const example_placements: [u8] = embed "../example/placements.csv"
@@ -46,7 +46,7 @@ test "any agency gets its report, and exits with 1 exactly if that says NOT CLEA
     with scenarios {
   var rng = random.new(seed)
   files = random_agency(edit rng).files()
-  stdout = report(files.cleared())
+  stdout = agency_report(files.cleared())
   exit_code = if stdout.contains("NOT CLEARED") { 1 } else { 0 }
   expect files.run() == CommandResult { exit_code, stdout }
 }
@@ -99,7 +99,7 @@ test "a damaged file gives a report or a complaint, and never a crash" (
 
   texts = files.map(bytes => bytes.utf8_lossy())
   damaged = Files { licenses: texts[0], layouts: texts[1], placements: texts[2] }
-  printed = report(damaged.cleared()) catch problem {
+  printed = agency_report(damaged.cleared()) catch problem {
     expect not problem.message.is_empty()
     return
   }

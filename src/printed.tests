@@ -3,9 +3,11 @@ import ./agencies {
   Ad, Agency, Booking, Bought, Need, countries, date_cell, everywhere, for_agencies, has_bit, media,
   members, singles,
 }
-import ./campaigns { Chosen, are_cleared }
+import ./campaigns { Chosen, excerpt }
 import ./ledger { Ledger }
+import ./plan { plan_for }
 import ./report { report }
+import ./testing/files { agency_report }
 
 // A row of a section, with each cell under its heading.
 type Line = Map<Text, Text>
@@ -73,7 +75,7 @@ fn of_ad(lines: [Line], ad: Int) -> List<Line> {
 
 test "a placement is NOT CLEARED exactly if it has an uncovered use" (seed: u64) {
   for_agencies(seed, (agency, ledger) => {
-    text = report(ledger)
+    text = agency_report(ledger)
     uncovered = section(text, "UNCOVERED USES")
     lines = section(text, "PLACEMENTS")
     expect lines.size == agency.ads.size
@@ -95,7 +97,7 @@ test "a placement is NOT CLEARED exactly if it has an uncovered use" (seed: u64)
 
 test "every day and copy of every picture is shown as assigned or as uncovered" (seed: u64) {
   for_agencies(seed, (agency, ledger) => {
-    text = report(ledger)
+    text = agency_report(ledger)
     (assigned, uncovered) = (section(text, "ASSIGNMENTS"), section(text, "UNCOVERED USES"))
     expect (assigned + uncovered).all(line => number(line["placement"]) < agency.ads.size)
     for at, ad in agency.ads {
@@ -159,7 +161,7 @@ fn from_license(lines: [Line], at: Int) -> List<Line> {
 
 test "the assignments keep to each print run, and add up to what PRINT RUNS shows" (seed: u64) {
   for_agencies(seed, (agency, ledger) => {
-    text = report(ledger)
+    text = agency_report(ledger)
     (assigned, uncovered) = (section(text, "ASSIGNMENTS"), section(text, "UNCOVERED USES"))
     var expected = List<List<Text>>()
     for at, bought in agency.licenses {
@@ -189,7 +191,7 @@ test "the assignments keep to each print run, and add up to what PRINT RUNS show
 
 test "print runs pay only for the copies that no unlimited license we keep permits" (seed: u64) {
   for_agencies(seed, (agency, ledger) => {
-    text = report(ledger)
+    text = agency_report(ledger)
     spare = section(text, "LICENSES NEVER NEEDED")
     var unlimited = 0
     for at, bought in agency.licenses {
@@ -205,7 +207,7 @@ test "print runs pay only for the copies that no unlimited license we keep permi
 
 test "the licenses never needed are those with no assignment, each with its reason" (seed: u64) {
   for_agencies(seed, (agency, ledger) => {
-    text = report(ledger)
+    text = agency_report(ledger)
     assigned = section(text, "ASSIGNMENTS")
     parts = agency.ads.flat_map(ad => parts_of(agency, ad))
     kept = load_in(agency, text).licenses_to_keep(text)
@@ -303,7 +305,7 @@ fn placements_of(request: Line) -> List<Int> {
 
 test "getting what's printed clears every placement" (seed: u64) {
   for_agencies(seed, (agency, ledger) => {
-    text = report(ledger)
+    text = agency_report(ledger)
     requests = section(text, "EXTENSIONS TO REQUEST")
     for at in 0..agency.licenses.size { expect from_license(requests, at).size <= 1 }
     expect is_all_cleared(after_acting(agency, text, requests))
@@ -314,7 +316,7 @@ test "the requests that name a placement are enough to clear it, beside those al
   seed: u64,
 ) {
   for_agencies(seed, (agency, ledger) => {
-    text = report(ledger)
+    text = agency_report(ledger)
     (uncovered, requests) =
       (section(text, "UNCOVERED USES"), section(text, "EXTENSIONS TO REQUEST"))
     var cleared = List<Ad>()
@@ -390,7 +392,7 @@ test "a request asks for nothing, and names no placement, that no uncovered use 
   seed: u64,
 ) {
   for_agencies(seed, (agency, ledger) => {
-    text = report(ledger)
+    text = agency_report(ledger)
     expect_called_for(agency, text, section(text, "EXTENSIONS TO REQUEST"))
   })
 }
@@ -504,7 +506,7 @@ fn more_copies(agency: Agency, text: Str) -> List<Int> {
 
 fn expect_requests_as_modeled(seed: u64) {
   for_agencies(seed, (agency, ledger) => {
-    text = report(ledger)
+    text = agency_report(ledger)
     expect more_copies(agency, text) == load_in(agency, text).lacking()
   })
 }
@@ -519,7 +521,7 @@ test "the model agrees where a use of no copies joins a request that already ask
 
 test "the copies asked for are enough, and no request could do with one fewer" (seed: u64) {
   for_agencies(seed, (agency, ledger) => {
-    text = report(ledger)
+    text = agency_report(ledger)
     (load, more) = (load_in(agency, text), more_copies(agency, text))
     expect load.shortfall(more) == 0
     for at, copies in more {
@@ -556,7 +558,7 @@ fn names_to_add(set: Int, used: [Text], names: [Str; 7]) -> Text {
 
 test "a request is for the nearest license, and names just what that lacks" (seed: u64) {
   for_agencies(seed, (agency, ledger) => {
-    text = report(ledger)
+    text = agency_report(ledger)
     (uncovered, requests) =
       (section(text, "UNCOVERED USES"), section(text, "EXTENSIONS TO REQUEST"))
     extends = load_in(agency, text).extends
@@ -596,7 +598,8 @@ fn added_in(asks: [Str], start: Str) -> Str {
 test "writing out the single names that each license permits changes nothing" (seed: u64) {
   for_agencies(seed, (agency, ledger) => {
     if agency.shorthand is none { return }
-    expect report(Agency { ..agency, shorthand: none }.files().cleared()) == report(ledger)
+    expect agency_report(Agency { ..agency, shorthand: none }.files().cleared())
+      == agency_report(ledger)
   })
 }
 
@@ -611,7 +614,7 @@ test "the random agencies have the rarer kinds of line" {
         if entry.use.run.copies == 0 and entry.is_covered() { met.add("no copies, assigned") }
       }
 
-      for line in section(report(ledger), "EXTENSIONS TO REQUEST") {
+      for line in section(agency_report(ledger), "EXTENSIONS TO REQUEST") {
         if placements_of(line).size > 2 { met.add("many placements") }
         if line["license"] == "(new)" and line["ask for"].cut(';').0.has(',') {
           met.add("new countries")
@@ -633,7 +636,7 @@ test "the random agencies have the rarer ways of making room" {
   var met = Set<Text>()
   for seed in 0..30 {
     for_agencies(u64(seed), (agency, ledger) => {
-      text = report(ledger)
+      text = agency_report(ledger)
       load = load_in(agency, text)
       (before, after) = (load.lacking_in_place(), load.lacking())
       for at in 0..after.size {
@@ -663,7 +666,7 @@ test "the random agencies have each thing that groups bring" {
   var met = Set<Text>()
   for seed in 0..30 {
     for_agencies(u64(seed), (agency, ledger) => {
-      text = agency.files().licenses + report(ledger)
+      text = agency.files().licenses + agency_report(ledger)
       for phrase in [
         "any except", "EU except", "add countries WEST", "add media screens", "split the",
       ] {
@@ -686,9 +689,11 @@ fn Client.has_ad(self, at: Int) -> Bool { has_bit(@set, @agency.ads[at].campaign
 
 // Returns a client for each set of the agency's three campaigns, but for the empty one.
 fn clients_of(agency: Agency, ledger: Ledger) -> List<Client> {
+  plan = plan_for(ledger)
   [1, 2, 3, 4, 5, 6, 7].map(set => {
     chosen = Chosen.only(Set.of(names_in(set).map(campaign => "C{campaign}")))
-    Client { agency, set, text: report(ledger, chosen), is_cleared: are_cleared(ledger, chosen) }
+    shown = excerpt(ledger, plan, chosen)
+    Client { agency, set, text: report(shown), is_cleared: shown.is_cleared() }
   })
 }
 
@@ -736,7 +741,7 @@ fn Client.cut_print_runs(self, whole: Str) -> List<Line> {
 
 test "a campaign's report is what one would cut out of the agency's by hand" (seed: u64) {
   for_agencies(seed, (agency, ledger) => {
-    whole = report(ledger)
+    whole = agency_report(ledger)
     for client in clients_of(agency, ledger) {
       for title in ["PLACEMENTS", "UNCOVERED USES", "ASSIGNMENTS"] {
         expect section(client.text, title)
@@ -770,7 +775,7 @@ test "a request that's not marked as shared asks for nothing but what the client
   seed: u64,
 ) {
   for_agencies(seed, (agency, ledger) => {
-    whole = report(ledger)
+    whole = agency_report(ledger)
     expect not whole.contains("shared")
     for client in clients_of(agency, ledger) {
       requests = section(client.text, "EXTENSIONS TO REQUEST")
@@ -803,7 +808,7 @@ test "the random agencies have each way that a client's rows meet another's" {
   var met = Set<Text>()
   for seed in 0..10 {
     for_agencies(u64(seed), (agency, ledger) => {
-      requests = section(report(ledger), "EXTENSIONS TO REQUEST")
+      requests = section(agency_report(ledger), "EXTENSIONS TO REQUEST")
       for client in clients_of(agency, ledger) {
         for line in section(client.text, "EXTENSIONS TO REQUEST") {
           if not requests.has(line) { met.add("a shared request") }

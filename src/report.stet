@@ -1,12 +1,11 @@
-// Writes the result as tables for people to read.
+// Writes an excerpt as tables for people to read. What a report shows, and why, is decided
+// elsewhere.
 import time { Date }
 import unicode
-import ./campaigns { Chosen, Excerpt, excerpt }
+import ./campaigns { Advice, Excerpt }
 import ./catalog { Catalog }
 import ./division { Use }
-import ./ledger { Ledger }
-import ./plan { Plan, plan_for }
-import ./reasons { WhyUnneeded, unneeded_with_reasons, why_uncovered }
+import ./reasons { WhyUnneeded, why_uncovered }
 import ./terms { License, Period, Scope }
 
 // A column of numbers is aligned right.
@@ -70,13 +69,13 @@ fn describe_uncovered(catalog: Catalog, use: Use) -> Text {
   }
 }
 
-fn uncovered(catalog: Catalog, shown: Excerpt) -> Text {
+fn uncovered(shown: Excerpt) -> Text {
   var rows = List<List<Text>>()
   for outcome in shown.outcomes {
     for entry in outcome.entries {
       if entry.is_covered() { continue }
       cells = use_cells(outcome.placement.id, entry.use, entry.missing_copies())
-      rows.push(cells + [describe_uncovered(catalog, entry.use)])
+      rows.push(cells + [describe_uncovered(shown.catalog, entry.use)])
     }
   }
 
@@ -120,13 +119,13 @@ fn describe_changes(held: License, wanted: License) -> Text {
   changes.join("; ")
 }
 
-fn requests(catalog: Catalog, shown: Excerpt) -> Text {
+fn requests(shown: Excerpt) -> Text {
   var rows = List<List<Text>>()
   for each in shown.requests {
     request = each.request
     wanted = request.wanted
     (license, ask) = if request.replaces is some(at) {
-      (wanted.id, describe_changes(catalog.licenses[at], wanted))
+      (wanted.id, describe_changes(shown.catalog.licenses[at], wanted))
     } else {
       (Text("(new)"), describe_new(wanted))
     }
@@ -138,33 +137,18 @@ fn requests(catalog: Catalog, shown: Excerpt) -> Text {
   section("EXTENSIONS TO REQUEST", ["license", "picture", "ask for", "placements"], rows)
 }
 
-fn assignments(catalog: Catalog, shown: Excerpt) -> Text {
+fn assignments(shown: Excerpt) -> Text {
   var rows = List<List<Text>>()
   for outcome in shown.outcomes {
     for entry in outcome.entries {
       for grant in entry.grants {
         cells = use_cells(outcome.placement.id, entry.use, grant.copies)
-        rows.push(cells + [catalog.licenses[grant.license].id])
+        rows.push(cells + [shown.catalog.licenses[grant.license].id])
       }
     }
   }
 
   section("ASSIGNMENTS", use_headings + ["license"], rows)
-}
-
-// Returns the licenses to keep for a request that's shown. That's a license's own request if it has
-// one, and otherwise any for its picture.
-fn kept_for_shown(catalog: Catalog, plan: Plan, shown: Excerpt) -> Set<Size> {
-  extended = Set.of(plan.requests.filter_map(request => request.replaces))
-  extended_here = Set.of(shown.requests.filter_map(each => each.request.replaces))
-  pictures = Set.of(shown.requests.map(each => each.request.wanted.picture))
-  plan.to_keep.filter(at => {
-    if extended.has(at) {
-      extended_here.has(at)
-    } else {
-      pictures.has(catalog.licenses[at].picture)
-    }
-  })
 }
 
 table describe_unneeded(why: WhyUnneeded) -> Str {
@@ -173,75 +157,46 @@ table describe_unneeded(why: WhyUnneeded) -> Str {
   :picture_not_placed => "its picture is in no placement"
 }
 
-fn never_needed(ledger: Ledger, plan: Plan, shown: Excerpt) -> Text {
-  kept_here = kept_for_shown(ledger.catalog, plan, shown)
+table describe_advice(advice: Advice) -> Str {
+  :give_up          => ""
+  :keep_for_shown   => ", but keep it for the extension above"
+  :keep_for_another => ", but keep it for another campaign's extension"
+}
+
+fn never_needed(shown: Excerpt) -> Text {
   var rows = List<List<Text>>()
-  for unneeded in unneeded_with_reasons(ledger) {
-    at = unneeded.license
-    license = ledger.catalog.licenses[at]
-    if not shown.has_picture(license.picture) { continue }
-
-    advice = if kept_here.has(at) {
-      ", but keep it for the extension above"
-    } else if plan.to_keep.has(at) {
-      ", but keep it for another campaign's extension"
-    } else {
-      ""
-    }
-
-    rows.push([license.id, license.picture, "{describe_unneeded(unneeded.why)}{advice}"])
+  for each in shown.never_needed {
+    why = "{describe_unneeded(each.why)}{describe_advice(each.advice)}"
+    rows.push([each.license.id, each.license.picture, why])
   }
 
   section("LICENSES NEVER NEEDED", ["license", "picture", "why"], rows)
 }
 
-// For each license, the copies that each campaign in the report has from it.
-fn campaign_shares(catalog: Catalog, shown: Excerpt) -> List<Map<Text, Int>> {
-  var shares = List.filled(catalog.licenses.size, Map<Text, Int>())
-  for outcome in shown.outcomes {
-    for entry in outcome.entries {
-      for grant in entry.grants {
-        shares[grant.license].get_or_insert(outcome.placement.campaign, 0) += grant.copies
-      }
-    }
-  }
-
-  shares
-}
-
-// The copies used are the whole agency's, so that those left really are there to use.
-fn print_runs(ledger: Ledger, shown: Excerpt) -> Text {
-  shares = campaign_shares(ledger.catalog, shown)
+fn print_runs(shown: Excerpt) -> Text {
   var rows = List<List<Text>>()
-  for at, license in ledger.catalog.licenses {
-    limit = license.limit else continue
-    if shares[at].is_empty() { continue }
-
-    used = ledger.copies_used[at]
+  for run in shown.print_runs {
     rows.push([
-      license.id,
-      license.picture,
-      limit.with_commas(),
-      used.with_commas(),
-      (limit - used).with_commas(),
-      shares[at].map((campaign, copies) => "{campaign} {copies.with_commas()}").join("; "),
+      run.license.id,
+      run.license.picture,
+      run.allowed.with_commas(),
+      run.used.with_commas(),
+      (run.allowed - run.used).with_commas(),
+      run.by_campaign.map((campaign, copies) => "{campaign} {copies.with_commas()}").join("; "),
     ])
   }
 
   section("PRINT RUNS", ["license", "picture", "allowed", "used", "left", "campaigns"], rows)
 }
 
-// It may go to a client, so take every campaign's name and placement's id from `shown`.
-pub fn report(ledger: Ledger, chosen: Chosen = :all) -> Text {
-  plan = plan_for(ledger)
-  shown = excerpt(ledger, plan.requests, chosen)
+pub fn report(shown: Excerpt) -> Text {
   [
     summary(shown),
     placements(shown),
-    uncovered(ledger.catalog, shown),
-    requests(ledger.catalog, shown),
-    never_needed(ledger, plan, shown),
-    print_runs(ledger, shown),
-    assignments(ledger.catalog, shown),
+    uncovered(shown),
+    requests(shown),
+    never_needed(shown),
+    print_runs(shown),
+    assignments(shown),
   ].join("")
 }

@@ -1,6 +1,7 @@
 // The program's files as a test gives them, and the two ways to try them: by running the real main
 // on a simulated machine, or by reading them straight into a ledger, which is quicker.
 import server/scenarios { CommandResult, run_command, write_file }
+import ../campaigns { excerpt }
 import ../catalog { Catalog }
 import ../clearance { clear }
 import ../groups { GroupsByKind }
@@ -10,6 +11,8 @@ import ../input/licenses_file { read_licenses }
 import ../input/placements_file { read_placements }
 import ../ledger { Ledger }
 import ../main
+import ../plan { plan_for }
+import ../report { report }
 
 pub const placements_header = "placement,campaign,layout,country,medium,from,to,copies"
 
@@ -69,8 +72,8 @@ pub fn Files.run(self) -> CommandResult {
   result
 }
 
-pub fn Files.expect_report(self, exit_code: u8, report: Str) {
-  expect @run() == CommandResult { exit_code, stdout: "{report}\n" }
+pub fn Files.expect_report(self, exit_code: u8, printed: Str) {
+  expect @run() == CommandResult { exit_code, stdout: "{printed}\n" }
 }
 
 pub fn Files.expect_mistake(self, message: Str) {
@@ -87,3 +90,5 @@ pub fn Files.cleared_with(self, catalog: Catalog) -> Ledger {
   layouts = read_layouts(@layouts, catalog)
   clear(catalog, read_placements(@placements, layouts, @groups_by_kind()))
 }
+
+pub fn agency_report(ledger: Ledger) -> Text { report(excerpt(ledger, plan_for(ledger), :all)) }
