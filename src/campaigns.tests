@@ -1,13 +1,13 @@
 import ./clearance { clear }
 import ./division { Placement }
 import ./plan { plan_for }
-import ./testing/samples { license, placement, run }
+import ./testing/samples { catalog_of, license, placement, run }
 
 fn ad(id: Str, campaign: Str, picture: Str = "beach") -> Placement {
   Placement { ..placement(picture, [run(1, 10, 60)]), id, campaign }
 }
 
-fn ledger_of(ads: [Placement]) -> Ledger { clear(Catalog([license(1, 10, 100)]), ads) }
+fn ledger_of(ads: [Placement]) -> Ledger { clear(catalog_of([license(1, 10, 100)]), ads) }
 
 test "the order of the names doesn't matter, nor does giving one twice" {
   ledger = ledger_of([ad("P1", "Summer"), ad("P2", "Winter"), ad("P3", "Outlet")])
@@ -50,7 +50,7 @@ test "an excerpt has its own placements, and names only those in a request that'
 
 test "a client sees the unneeded licenses for its own pictures, and the agency sees them all" {
   expired = ["beach", "sledge", "glacier"].map(picture => License { ..license(20, 30), picture })
-  ledger = clear(Catalog(expired), [ad("P1", "Summer"), ad("P2", "Winter", "sledge")])
+  ledger = clear(catalog_of(expired), [ad("P1", "Summer"), ad("P2", "Winter", "sledge")])
   (chosen, pictures): (Chosen, Str) =
     each((:only(Set.of(["Summer"])), "beach"), (:all, "beach sledge glacier"))
 

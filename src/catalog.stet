@@ -21,10 +21,7 @@ spec fn is_index_of(by_picture: Map<Text, List<Size>>, licenses: [License]) -> B
     and every picture, positions in by_picture { are_licenses_for(positions, picture, licenses) }
 }
 
-pub fn Catalog.new(
-  take licenses: List<License>,
-  groups: GroupsByKind = GroupsByKind {},
-) -> Catalog {
+pub fn Catalog.new(take licenses: List<License>, groups: GroupsByKind) -> Catalog {
   claim result.licenses == old licenses
 
   var by_picture = Map<Text, List<Size>>()

@@ -1,9 +1,9 @@
-import ./testing/samples { license, placement, run }
+import ./testing/samples { catalog_of, license, placement, run }
 import ./terms { License, Run }
 
 // The copies that each placement is short of, or none for one that's cleared.
 fn shortfalls(licenses: List<License>, placements: List<Placement>) -> List<Int?> {
-  clear(Catalog(licenses), placements).outcomes.map(outcome => {
+  clear(catalog_of(licenses), placements).outcomes.map(outcome => {
     if outcome.is_cleared() {
       none
     } else {
@@ -57,7 +57,7 @@ test "a placement with no pictures needs no license" {
 }
 
 fn unneeded(licenses: List<License>, placements: List<Placement>) -> List<Size> {
-  clear(Catalog(licenses), placements).unneeded_licenses()
+  clear(catalog_of(licenses), placements).unneeded_licenses()
 }
 
 test "a license isn't needed if one that's needed anyway can do its work" {

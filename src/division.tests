@@ -1,9 +1,9 @@
-import ./testing/samples { license, picture, placement, run }
+import ./testing/samples { catalog_of, license, picture, placement, run }
 import ./terms { License }
 
 // Describes each part by its days, its copies and its licenses.
 fn parts_of(licenses: List<License>, whole: Run) -> List<Text> {
-  divide(Catalog(licenses), picture("beach"), 0, whole).map(part => {
+  divide(catalog_of(licenses), picture("beach"), 0, whole).map(part => {
     "{part.run.period.first}-{part.run.period.last} {part.run.copies} {part.licenses}"
   })
 }
@@ -30,12 +30,12 @@ test "copies that don't divide evenly go out early" {
 
 test "the most copies can be divided over the longest run" {
   longest = run(-719_528, 2_932_896, Int.max_value())
-  parts = divide(Catalog([license(0, 0)]), picture("beach"), 0, longest)
+  parts = divide(catalog_of([license(0, 0)]), picture("beach"), 0, longest)
   expect parts.size == 3 and parts.sum(part => part.run.copies) == Int.max_value()
 }
 
 test "every picture of a placement is used in every run" {
   ad = placement("beach city", [run(1, 10, 100), run(21, 30, 7)])
-  expect uses_of(Catalog([license(1, 5)]), ad).map(use => "{use.picture.id} {use.run.copies}")
+  expect uses_of(catalog_of([license(1, 5)]), ad).map(use => "{use.picture.id} {use.run.copies}")
     == ["beach 50", "beach 50", "beach 7", "city 100", "city 7"]
 }

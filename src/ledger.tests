@@ -1,6 +1,6 @@
 import sim
 import tasks
-import ./testing/samples { license, picture, placement, run }
+import ./testing/samples { catalog_of, license, picture, placement, run }
 import ./terms { Run }
 
 fn outcome(part: Run, grants: List<Grant>) -> Outcome {
@@ -13,7 +13,7 @@ fn granted(copies: Copies) -> List<Grant> { [Grant { license: 0, copies }] }
 // Whether a ledger with one license, for 100 copies on days 1 to 10, takes these outcomes.
 fn accepts(outcomes: List<Outcome>) -> Bool {
   tasks.isolated(() => {
-    var ledger = Ledger(Catalog([license(1, 10, 100)]))
+    var ledger = Ledger(catalog_of([license(1, 10, 100)]))
     for proposed in outcomes { ledger.record(proposed) }
     true
   }) catch _ {

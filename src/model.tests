@@ -1,6 +1,5 @@
 // Compares the program's decisions with the slow model, on small random agencies.
 import ./agencies { Need, for_agencies }
-import ./catalog { Catalog }
 import ./ledger { Ledger }
 import ./plan { plan_for }
 import ./terms { License }
@@ -54,13 +53,13 @@ test "exactly the spare licenses are never needed" (seed: u64) {
   })
 }
 
-fn without(licenses: [License], dropped: [Size]) -> Catalog {
+fn without(licenses: [License], dropped: [Size]) -> List<License> {
   var kept = List<License>()
   for at, license in licenses {
     if not dropped.has(at) { kept.push(license) }
   }
 
-  Catalog(kept)
+  kept
 }
 
 test "giving up the licenses that were never needed loses nothing" (seed: u64) {

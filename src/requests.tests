@@ -1,12 +1,11 @@
-import ./catalog { Catalog }
 import ./clearance { clear }
 import ./groups { Selection }
-import ./testing/samples { groups_of, license, placement, run }
+import ./testing/samples { catalog_of, groups_of, license, placement, run }
 import ./terms { any_name }
 
 // The licenses to ask for, with the positions of those that they replace.
 fn asked(licenses: List<License>, runs: List<Run>) -> List<(Size?, License)> {
-  requests_in_place(clear(Catalog(licenses), [placement("beach", runs)]))
+  requests_in_place(clear(catalog_of(licenses), [placement("beach", runs)]))
     .map(request => (request.replaces, request.wanted))
 }
 

@@ -39,7 +39,7 @@ fn read_scope(row: Row, kind: Kind, all_groups: GroupsByKind) -> Scope {
   :among(selection)
 }
 
-pub fn read_licenses(text: Str, groups: GroupsByKind = GroupsByKind {}) -> Catalog {
+pub fn read_licenses(text: Str, groups: GroupsByKind) -> Catalog {
   claim if succeeds { have_no_slip(result.licenses.map(license => license.id)) }
   claim if succeeds {
     have_no_slip(result.licenses.map(license => license.picture))

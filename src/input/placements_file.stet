@@ -36,11 +36,7 @@ fn pictures_of(row: Row, layout: Text, layouts: Layouts) -> List<Picture> {
 }
 
 // Rows with the same id are one placement, which has the position of its first row.
-pub fn read_placements(
-  text: Str,
-  layouts: Layouts,
-  groups: GroupsByKind = GroupsByKind {},
-) -> List<Placement> {
+pub fn read_placements(text: Str, layouts: Layouts, groups: GroupsByKind) -> List<Placement> {
   claim if succeeds {
     every placement in result { layouts.has_exactly(placement.layout, placement.pictures) }
   }

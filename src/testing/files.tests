@@ -13,6 +13,7 @@ import ../ledger { Ledger }
 import ../main
 import ../plan { plan_for }
 import ../report { report }
+import ../terms { License }
 
 pub const placements_header = "placement,campaign,layout,country,medium,from,to,copies"
 
@@ -83,12 +84,16 @@ pub fn Files.expect_mistake(self, message: Str) {
 // Where main would have no groups file, this reads one with no rows. That has to come to the same.
 fn Files.groups_by_kind(self) -> GroupsByKind { read_groups(@groups else groups_csv("")) }
 
-pub fn Files.cleared(self) -> Ledger { @cleared_with(read_licenses(@licenses, @groups_by_kind())) }
-
-// The catalog stands in for the licenses file.
-pub fn Files.cleared_with(self, catalog: Catalog) -> Ledger {
+fn Files.cleared_by(self, catalog: Catalog) -> Ledger {
   layouts = read_layouts(@layouts, catalog)
-  clear(catalog, read_placements(@placements, layouts, @groups_by_kind()))
+  clear(catalog, read_placements(@placements, layouts, catalog.groups))
+}
+
+pub fn Files.cleared(self) -> Ledger { @cleared_by(read_licenses(@licenses, @groups_by_kind())) }
+
+// These licenses stand in for those in the file.
+pub fn Files.cleared_with(self, licenses: List<License>) -> Ledger {
+  @cleared_by(Catalog(licenses, @groups_by_kind()))
 }
 
 pub fn agency_report(ledger: Ledger) -> Text { report(excerpt(ledger, plan_for(ledger), :all)) }

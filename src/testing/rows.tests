@@ -1,5 +1,4 @@
 // Reads one file from its rows, for the tests of src/input.
-import ../catalog { Catalog }
 import ../division { Placement }
 import ../groups { GroupsByKind }
 import ../input/groups_file { read_groups }
@@ -10,6 +9,7 @@ import ../input/sheet { InputError }
 import ../layouts { Layouts }
 import ../terms { License }
 import ./files { groups_csv, layouts_csv, licenses_csv, placements_csv }
+import ./samples { catalog_of }
 
 pub fn groups_from(rows: Str) -> GroupsByKind { read_groups(groups_csv(rows)) }
 
@@ -17,7 +17,7 @@ pub fn licenses_from(rows: Str, group_rows: Str = "") -> List<License> {
   read_licenses(licenses_csv(rows), groups_from(group_rows)).licenses
 }
 
-pub fn layouts_from(rows: Str) -> Layouts { read_layouts(layouts_csv(rows), Catalog([])) }
+pub fn layouts_from(rows: Str) -> Layouts { read_layouts(layouts_csv(rows), catalog_of([])) }
 
 pub fn placements_from(rows: Str, group_rows: Str = "") -> List<Placement> {
   known = layouts_from("poster,beach,\nposter,,inset\ninset,city,")

@@ -1,7 +1,8 @@
 // Short ways to write the values that tests need.
 import time { DayNumber }
+import ../catalog { Catalog }
 import ../division { Placement }
-import ../groups { Groups }
+import ../groups { Groups, GroupsByKind }
 import ../layouts { Picture }
 import ../terms { Copies, License, Period, Run }
 
@@ -16,6 +17,9 @@ pub fn license(first: DayNumber, last: DayNumber, limit: Copies? = none) -> Lice
     limit,
   }
 }
+
+// A catalog for an agency that has no groups.
+pub fn catalog_of(licenses: List<License>) -> Catalog { Catalog(licenses, GroupsByKind {}) }
 
 // A run in German print.
 pub fn run(first: DayNumber, last: DayNumber, copies: Copies) -> Run {
