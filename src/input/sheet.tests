@@ -127,8 +127,14 @@ test "in a file that's typed by hand, every line's row is read or the file is re
   if lines[0].count("\"") < 2 { expect read.all(row => row == "x:a") }
 }
 
+fn quoted(cell: Str) -> Text { "\"{cell}\"" }
+
+// Each quoted cell here begins with a tab, spaces aside, as one between ditto marks would. But it
+// has no line break, so it hides no row.
 test "a quoted cell on one line may begin with the separator" {
-  expect read_rows("note\tname\t\"\ttags\t\"\n\" \tx\t\"\ta\t") == ["a:"]
+  header: List<Text> = ["note", "name", quoted("\ttags\t")]
+  row: List<Text> = [quoted(" \tx\t"), "a", ""]
+  expect read_rows("{header.join("\t")}\n{row.join("\t")}") == ["a:"]
 }
 
 test "dittos are refused in a row that's otherwise blank" {
