@@ -1,7 +1,7 @@
 // Reads the report back from its text, as a user would, and checks it against the slow model.
 import ./agencies {
-  Ad, Agency, Booking, Bought, Need, countries, date_cell, everywhere, for_agencies, has_bit, media,
-  members, singles,
+  Ad, Agency, Booking, Bought, Contents, Need, countries, date_cell, everywhere, for_agencies,
+  has_bit, media, members, singles,
 }
 import ./campaigns { Chosen, excerpt }
 import ./ledger { Ledger }
@@ -504,19 +504,33 @@ fn more_copies(agency: Agency, text: Str) -> List<Int> {
   more
 }
 
-fn expect_requests_as_modeled(seed: u64) {
+test "a request asks for what's lacking once room is made, for earlier licenses first" (seed: u64) {
   for_agencies(seed, (agency, ledger) => {
     text = agency_report(ledger)
     expect more_copies(agency, text) == load_in(agency, text).lacking()
   })
 }
 
-test "a request asks for what's lacking once room is made, for earlier licenses first" (seed: u64) {
-  expect_requests_as_modeled(seed)
+// An ad for the one layout, in German print.
+fn german_ad(first: Int, last: Int, copies: Int) -> Ad {
+  Ad { campaign: 0, layout: 0, bookings: [Booking { country: 0, medium: 0, first, last, copies }] }
 }
 
+// The two licenses are alike, and the first ad leaves L0 short of copies. The second ad has no copy
+// on the 4th, so that day makes neither print run grow, and it goes to L0 as the earlier. The third
+// ad's copies then follow it there.
 test "the model agrees where a use of no copies joins a request that already asks for more" {
-  expect_requests_as_modeled(9342023383914280871)
+  bought = Bought { picture: 0, countries: 1, media: 1, first: 1, last: 3, limit: 1 }
+  agency = Agency {
+    licenses: [bought, bought],
+    ads: [german_ad(1, 1, copies: 5), german_ad(3, 4, copies: 1), german_ad(4, 4, copies: 2)],
+    contents: [Contents { layout: 0, pictures: [0], layouts: [] }],
+  }
+
+  text = agency_report(agency.files().cleared())
+  expect section(text, "UNCOVERED USES").map(line => number(line["copies"])) == [3, 1, 0, 2]
+  expect more_copies(agency, text) == [6, 0]
+  expect load_in(agency, text).lacking() == [6, 0]
 }
 
 test "the copies asked for are enough, and no request could do with one fewer" (seed: u64) {
