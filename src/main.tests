@@ -1,7 +1,8 @@
 // These tests run the real main on a simulated machine.
 import random
 import server/scenarios { CommandResult, run_command, start_command }
-import ./agencies { random_agency }
+import ./testing/agencies { random_agency }
+import ./testing/agency_files { files_of }
 import ./testing/files { Files, agency_report, placements_csv }
 
 const example_licenses: [u8] = embed "../example/licenses.csv"
@@ -45,7 +46,7 @@ test "the file's order decides, and a last placement that only lacks days exits 
 test "any agency gets its report, and exits with 1 exactly if that says NOT CLEARED" (seed: u64)
     with scenarios {
   var rng = random.new(seed)
-  files = random_agency(edit rng).files()
+  files = files_of(random_agency(edit rng))
   stdout = agency_report(files.cleared())
   exit_code = if stdout.contains("NOT CLEARED") { 1 } else { 0 }
   expect files.run() == CommandResult { exit_code, stdout }

@@ -1,12 +1,14 @@
 // Reads the report back from its text, as a user would, and checks it against the slow model.
-import ./agencies {
-  Ad, Agency, Booking, Bought, Contents, Need, countries, date_cell, everywhere, for_agencies,
-  has_bit, media, members, singles,
+import ./model/agency {
+  Ad, Agency, Booking, Bought, Contents, Need, countries, everywhere, has_bit, media, members,
+  singles,
 }
 import ./campaigns { Chosen, excerpt }
 import ./ledger { Ledger }
 import ./plan { plan_for }
 import ./report { report }
+import ./testing/agencies { for_agencies }
+import ./testing/agency_files { date_cell, files_of }
 import ./testing/files { agency_report }
 
 // A row of a section, with each cell under its heading.
@@ -296,7 +298,7 @@ fn after_acting(agency: Agency, text: Str, requests: [Line]) -> Agency {
 }
 
 fn is_all_cleared(agency: Agency) -> Bool {
-  agency.files().cleared().outcomes.all(outcome => outcome.is_cleared())
+  files_of(agency).cleared().outcomes.all(outcome => outcome.is_cleared())
 }
 
 fn placements_of(request: Line) -> List<Int> {
@@ -527,7 +529,7 @@ test "the model agrees where a use of no copies joins a request that already ask
     contents: [Contents { layout: 0, pictures: [0], layouts: [] }],
   }
 
-  text = agency_report(agency.files().cleared())
+  text = agency_report(files_of(agency).cleared())
   expect section(text, "UNCOVERED USES").map(line => number(line["copies"])) == [3, 1, 0, 2]
   expect more_copies(agency, text) == [6, 0]
   expect load_in(agency, text).lacking() == [6, 0]
@@ -612,7 +614,7 @@ fn added_in(asks: [Str], start: Str) -> Str {
 test "writing out the single names that each license permits changes nothing" (seed: u64) {
   for_agencies(seed, (agency, ledger) => {
     if agency.shorthand is none { return }
-    expect agency_report(Agency { ..agency, shorthand: none }.files().cleared())
+    expect agency_report(files_of(Agency { ..agency, shorthand: none }).cleared())
       == agency_report(ledger)
   })
 }
@@ -680,7 +682,7 @@ test "the random agencies have each thing that groups bring" {
   var met = Set<Text>()
   for seed in 0..30 {
     for_agencies(u64(seed), (agency, ledger) => {
-      text = agency.files().licenses + agency_report(ledger)
+      text = files_of(agency).licenses + agency_report(ledger)
       for phrase in [
         "any except", "EU except", "add countries WEST", "add media screens", "split the",
       ] {

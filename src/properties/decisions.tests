@@ -1,8 +1,10 @@
 // Compares the program's decisions with the slow model, on small random agencies.
-import ./agencies { Need, for_agencies }
-import ./ledger { Ledger }
-import ./plan { plan_for }
-import ./terms { License }
+import ../ledger { Ledger }
+import ../model/agency { Need }
+import ../plan { plan_for }
+import ../terms { License }
+import ../testing/agencies { for_agencies }
+import ../testing/agency_files { files_of }
 
 fn missing_copies(ledger: Ledger) -> List<Int> {
   ledger.outcomes.map(outcome => outcome.entries.sum(entry => entry.missing_copies()))
@@ -65,7 +67,7 @@ fn without(licenses: [License], dropped: [Size]) -> List<License> {
 test "giving up the licenses that were never needed loses nothing" (seed: u64) {
   for_agencies(seed, (agency, ledger) => {
     after =
-      agency.files().cleared_with(without(ledger.catalog.licenses, ledger.unneeded_licenses()))
+      files_of(agency).cleared_with(without(ledger.catalog.licenses, ledger.unneeded_licenses()))
     expect missing_copies(after) == missing_copies(ledger)
     expect after.outcomes.map(each => each.is_cleared())
       == ledger.outcomes.map(each => each.is_cleared())
@@ -86,7 +88,7 @@ test "the requests clear everything, even without the other spare licenses" (see
       }
     }
 
-    expect agency.files()
+    expect files_of(agency)
       .cleared_with(without(licenses, spare)).outcomes
       .all(each => each.is_cleared())
   })

@@ -1,8 +1,9 @@
 // Puts a slip anywhere in a random agency's files, and runs the real main on them.
 import random
 import server/scenarios
-import ./agencies { random_agency }
-import ./testing/files { Files }
+import ../testing/agencies { random_agency }
+import ../testing/agency_files { files_of }
+import ../testing/files { Files }
 
 // An id in a random agency's files is its kind's prefix and one digit.
 table Kind  | prefix: Str {
@@ -33,7 +34,7 @@ fn random_files(edit rng: random.Rng) -> Files {
   var agency = random_agency(edit rng)
   while agency.licenses.size < 2 or agency.ads.size < 2 { agency = random_agency(edit rng) }
 
-  var files = agency.files()
+  var files = files_of(agency)
   for file in File.all {
     var lines = files.text(file).lines().map(line => Text(line))
     rng.shuffle(edit lines[1..])
