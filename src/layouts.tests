@@ -1,11 +1,11 @@
 // Each row has a layout's name, its pictures and its layouts.
 fn layouts_of(rows: [(Str, Str, Str)]) -> Layouts {
   Layouts.new(rows.map(((name, pictures, layouts)) => {
-    LayoutRow { name, holds: Layout { pictures: names_in(pictures), layouts: names_in(layouts) } }
+    LayoutRow { name, holds: Layout { pictures: words_in(pictures), layouts: words_in(layouts) } }
   }))
 }
 
-fn names_in(text: Str) -> List<Text> { text.words().map(word => Text(word)) }
+fn words_in(text: Str) -> List<Text> { text.words().map(word => Text(word)) }
 
 test "pictures are found inside composites, and each is listed once" {
   layouts = layouts_of([

@@ -1,60 +1,17 @@
-// Reads the report back from its text, as a user would, and checks it against the slow model.
-import ./model/agency {
-  Ad, Agency, Booking, Bought, Contents, Need, countries, everywhere, has_bit, media, members,
-  singles,
-}
+// Checks the printed report against the slow model.
 import ./campaigns { Chosen, excerpt }
 import ./ledger { Ledger }
+import ./model/agency { Ad, Agency, Booking, Bought, Contents, bits_in, countries, has_bit, media }
+import ./model/clients { Client }
+import ./model/parts { Part, is_permitted_in_pieces, parts_of }
+import ./model/requests { after_acting, expect_called_for, load_in, names_to_add }
 import ./plan { plan_for }
 import ./report { report }
 import ./testing/agencies { for_agencies }
 import ./testing/agency_files { date_cell, files_of }
 import ./testing/files { agency_report }
-
-// A row of a section, with each cell under its heading.
-type Line = Map<Text, Text>
-
-// Columns have two spaces or more between them. A section that's left out has no lines.
-fn section(text: Str, title: Str) -> List<Line> {
-  (_, some(rest)) = text.cut_text("\n{title}\n") else return []
-  rows = rest.cut_text("\n\n").0.lines().map(row => {
-    row.split_text("  ").map(cell => Text(cell.trim())).filter(cell => not cell.is_empty())
-  })
-
-  expect rows.size > 1 and rows.all(row => row.size == rows[0].size)
-  rows[1..].map(row => Map.of_pairs(List.filled_by(row.size, at => (rows[0][at], row[at]))))
-}
-
-// Reads a count, or the number in a name such as P3, pic0 or 2027-01-09.
-fn number(cell: Str) -> Int {
-  digits = cell.bytes.split_where(byte => not byte.is_digit()).last() else panic("never empty")
-  digits.parse_digits(10) else panic("{cell} doesn't end with a number")
-}
-
-fn copies_in(lines: [Line]) -> Int { lines.sum(line => number(line["copies"])) }
-
-// The days of a booking on which one picture has the same licenses, as a set with a bit for each.
-data Part { picture: Int, days: Booking, licenses: Int }
-
-fn parts_of(agency: Agency, ad: Ad) -> List<Part> {
-  var parts = List<Part>()
-  for picture in agency.pictures_of(ad) {
-    for booking in ad.bookings {
-      for day in booking.first..=booking.last {
-        need = agency.need_on(picture, booking, day)
-        if day == booking.first or parts[parts.size - 1].licenses != need.licenses {
-          days = Booking { ..booking, first: day, copies: 0 }
-          parts.push(Part { picture, days, licenses: need.licenses })
-        }
-
-        edit days = parts[parts.size - 1].days
-        days.last = day
-        days.copies += need.copies
-      }
-    }
-  }
-
-  parts
+import ./testing/printed {
+  Line, added_in, copies_in, from_license, more_copies, number, of_ad, placements_of, section,
 }
 
 fn Part.name(self) -> Text {
@@ -69,10 +26,6 @@ fn Part.name(self) -> Text {
 
 fn part_name(line: Line) -> Text {
   "{line["picture"]} {line["country"]} {line["medium"]} {line["dates"]}"
-}
-
-fn of_ad(lines: [Line], ad: Int) -> List<Line> {
-  lines.filter(line => line["placement"] == "P{ad}")
 }
 
 test "a placement is NOT CLEARED exactly if it has an uncovered use" (seed: u64) {
@@ -119,22 +72,6 @@ test "every day and copy of every picture is shown as assigned or as uncovered" 
   })
 }
 
-fn names_in(set: Int) -> List<Int> { [0, 1, 2, 3].filter(name => has_bit(set, name)) }
-
-fn is_permitted_in_pieces(agency: Agency, part: Part) -> Bool {
-  for country in names_in(singles(part.days.country)) {
-    for medium in names_in(singles(part.days.medium)) {
-      for day in part.days.first..=part.days.last {
-        if not agency.licenses.any(bought => bought.permits(part.picture, country, medium, day)) {
-          return false
-        }
-      }
-    }
-  }
-
-  true
-}
-
 // Checks where a line says that its picture is, and the license or the reason that it gives.
 fn expect_true_of(agency: Agency, ad: Ad, part: Part, line: Line) {
   found_in = number(line["found in"])
@@ -155,10 +92,6 @@ fn expect_true_of(agency: Agency, ad: Ad, part: Part, line: Line) {
   } else {
     expect line["why"] == "no license"
   }
-}
-
-fn from_license(lines: [Line], at: Int) -> List<Line> {
-  lines.filter(line => line["license"] == "L{at}")
 }
 
 test "the assignments keep to each print run, and add up to what PRINT RUNS shows" (seed: u64) {
@@ -233,76 +166,8 @@ test "the licenses never needed are those with no assignment, each with its reas
   })
 }
 
-fn position(name: Str, names: [Str; 7]) -> Int { names.find(name) else panic("{name} is unknown") }
-
-fn scope_of(list: Str, names: [Str; 7]) -> Int {
-  var set = 0
-  for name in list.split_text(", ") {
-    set |= if name == "any" { everywhere } else { singles(position(name, names)) }
-  }
-
-  set
-}
-
-fn days_of(dates: Str) -> (Int, Int) {
-  (first, last) = dates.cut_text(" to ")
-  (number(first), number(last else first))
-}
-
-// The license that a line of EXTENSIONS TO REQUEST would leave us with.
-fn requested(agency: Agency, line: Line) -> Bought {
-  asks = line["ask for"].split_text("; ")
-  if line["license"] == "(new)" {
-    [its_countries, its_media, dates, copies] = asks else panic("a new license has four terms")
-    (first, last) = days_of(dates)
-    return Bought {
-      picture: number(line["picture"]),
-      countries: scope_of(its_countries, countries),
-      media: scope_of(its_media, media),
-      first,
-      last,
-      limit: number(copies.cut(' ').0),
-    }
-  }
-
-  var bought = agency.licenses[number(line["license"])]
-  expect line["picture"] == "pic{bought.picture}"
-  for ask in asks {
-    before = bought
-    match ask.words().list() {
-      ["add", "countries", ..] =>
-        bought.countries |= scope_of(ask.trim_prefix("add countries "), countries)
-      ["add", "media", ..] => bought.media |= scope_of(ask.trim_prefix("add media "), media)
-      ["start", "on", date] => bought.first = number(date)
-      ["end", "on", date] => bought.last = number(date)
-      [count, "more", "copy" | "copies"] =>
-        bought.limit = bought.limit.map(limit => limit + number(count))
-      else => panic("nobody could act on {ask}")
-    }
-
-    expect bought != before
-  }
-
-  bought
-}
-
-// The agency once it has got these requests, and has given up what the report says it may.
-fn after_acting(agency: Agency, text: Str, requests: [Line]) -> Agency {
-  spare = section(text, "LICENSES NEVER NEEDED").filter(line => not line["why"].contains("keep it"))
-  var licenses = requests.map(line => requested(agency, line))
-  for at, bought in agency.licenses {
-    if from_license(requests + spare, at).is_empty() { licenses.push(bought) }
-  }
-
-  Agency { ..agency, licenses }
-}
-
 fn is_all_cleared(agency: Agency) -> Bool {
   files_of(agency).cleared().outcomes.all(outcome => outcome.is_cleared())
-}
-
-fn placements_of(request: Line) -> List<Int> {
-  request["placements"].split_text(", ").map(id => number(id))
 }
 
 test "getting what's printed clears every placement" (seed: u64) {
@@ -334,62 +199,6 @@ test "the requests that name a placement are enough to clear it, beside those al
   })
 }
 
-// The least of a license that would permit a line of UNCOVERED USES.
-fn least_for(line: Line) -> Bought {
-  (first, last) = days_of(line["dates"])
-  Bought {
-    picture: number(line["picture"]),
-    countries: scope_of(line["country"], countries),
-    media: scope_of(line["medium"], media),
-    first,
-    last,
-    limit: number(line["copies"]),
-  }
-}
-
-fn widened(held: Bought, other: Bought) -> Bought {
-  Bought {
-    ..held,
-    countries: held.countries | other.countries,
-    media: held.media | other.media,
-    first: min(held.first, other.first),
-    last: max(held.last, other.last),
-  }
-}
-
-// Checks that the uncovered uses of the placements that each request names call for all that it
-// asks.
-fn expect_called_for(agency: Agency, text: Str, requests: [Line]) {
-  (assigned, uncovered) = (section(text, "ASSIGNMENTS"), section(text, "UNCOVERED USES"))
-  for request in requests {
-    wanted = requested(agency, request)
-    helped = uncovered.filter(line => {
-      placements_of(request).has(number(line["placement"]))
-        and line["picture"] == request["picture"]
-        and widened(wanted, least_for(line)) == wanted
-    })
-
-    expect placements_of(request) == Set.of(helped.map(line => number(line["placement"]))).keys()
-
-    is_new = request["license"] == "(new)"
-    expect is_new == not agency.licenses.any(bought => bought.picture == wanted.picture)
-
-    var enough = if is_new {
-      least_for(helped[0])
-    } else {
-      agency.licenses[number(request["license"])]
-    }
-
-    for line in helped { enough = widened(enough, least_for(line)) }
-    expect wanted == Bought { ..enough, limit: wanted.limit }
-
-    used = copies_in(assigned.filter(line => line["license"] == request["license"]))
-    if wanted.limit is some(limit) and limit != enough.limit {
-      expect limit <= used + copies_in(helped)
-    }
-  }
-}
-
 test "a request asks for nothing, and names no placement, that no uncovered use calls for" (
   seed: u64,
 ) {
@@ -397,113 +206,6 @@ test "a request asks for nothing, and names no placement, that no uncovered use 
     text = agency_report(ledger)
     expect_called_for(agency, text, section(text, "EXTENSIONS TO REQUEST"))
   })
-}
-
-// What the licenses have to carry. `covered` may go to any license that permits it today. The other
-// lists have an item for each license: the copies assigned to it, and those its request is for.
-// `extends` has the license that each line of UNCOVERED USES goes to, or none for a new one.
-data Load {
-  agency: Agency,
-  covered: List<Need>,
-  used: List<Int>,
-  uncovered: List<Int>,
-  extends: List<Int?>,
-}
-
-fn singles_added(held: Int, wider: Int) -> Int {
-  if wider == everywhere and held != everywhere { 1 } else { names_in(wider & ~held).size }
-}
-
-// Works that out from the assignments and the uncovered uses, without looking at the requests.
-fn load_in(agency: Agency, text: Str) -> Load {
-  assigned = section(text, "ASSIGNMENTS")
-  covered = assigned.map(line => {
-    day = days_of(line["dates"]).0
-    (country, medium) = (position(line["country"], countries), position(line["medium"], media))
-    booking = Booking { country, medium, first: day, last: day, copies: number(line["copies"]) }
-    agency.need_on(number(line["picture"]), booking, day)
-  })
-
-  used = List.filled_by(agency.licenses.size, at => copies_in(from_license(assigned, at)))
-  var extended = copy agency.licenses, uncovered = List.filled(agency.licenses.size, 0)
-  var extends = List<Int?>()
-  for line in section(text, "UNCOVERED USES") {
-    (use, copies) = (least_for(line), number(line["copies"]))
-    var choices = List<(Int, Int, Int, Bool, Int)>()
-    for at, held in extended {
-      if held.picture != use.picture { continue }
-      wider = widened(held, use)
-      days = (wider.last - wider.first) - (held.last - held.first)
-      changes = Int(wider.countries != held.countries) + Int(wider.media != held.media)
-      grows = copies > 0 and held.limit is some(limit) and used[at] + uncovered[at] + copies > limit
-      added =
-        singles_added(held.countries, wider.countries) + singles_added(held.media, wider.media)
-      choices.push((changes + Int(days > 0), days, added, grows, at))
-    }
-
-    extends.push(choices.min().map(choice => choice.4))
-    (_, _, _, _, nearest) = choices.min() else continue
-    extended[nearest] = widened(extended[nearest], use)
-    uncovered[nearest] += copies
-  }
-
-  Load { agency, covered, used, uncovered, extends }
-}
-
-// How many copies can't fit on the `kept` licenses, if we buy that many `more` of each.
-fn Load.shortfall(self, more: [Int], kept: Int = -1) -> Int {
-  staying =
-    List.filled_by(more.size, at => Need { licenses: 1 << at, copies: @uncovered[at] - more[at] })
-  @agency.shortfall(@covered + staying, kept)
-}
-
-// The copies that each license would lack if none were moved.
-fn Load.lacking_in_place(self) -> List<Int> {
-  List.filled_by(@used.size, at => {
-    if @agency.licenses[at].limit is some(limit) {
-      max(0, @used[at] + @uncovered[at] - limit)
-    } else {
-      0
-    }
-  })
-}
-
-// The copies that each license lacks once each, in turn, has had all the room that it can use.
-fn Load.lacking(self, kept: Int = -1) -> List<Int> {
-  var more = @lacking_in_place()
-  for at in 0..more.size {
-    if replace(edit more[at], 0) > 0 { more[at] = @shortfall(more, kept) }
-  }
-
-  more
-}
-
-// Returns a set with a bit for each license, but for those that the report should let us give up.
-fn Load.licenses_to_keep(self, text: Str) -> Int {
-  named = section(text, "ASSIGNMENTS") + section(text, "EXTENSIONS TO REQUEST")
-  lacking = @lacking()
-  var kept = -1
-  for at in reverse 0..lacking.size {
-    if not from_license(named, at).is_empty() { continue }
-    fewer = kept & ~(1 << at)
-    without = @lacking(fewer)
-    is_higher = List.filled_by(lacking.size, each => without[each] > lacking[each])
-    if not is_higher.has(true) { kept = fewer }
-  }
-
-  kept
-}
-
-// The copies that the report asks for, for each license.
-fn more_copies(agency: Agency, text: Str) -> List<Int> {
-  var more = List.filled(agency.licenses.size, 0)
-  for request in section(text, "EXTENSIONS TO REQUEST") {
-    if request["license"] == "(new)" { continue }
-    at = number(request["license"])
-    more[at] = (requested(agency, request).limit else 0) - (agency.licenses[at].limit else 0)
-  }
-
-  more
 }
 
 test "a request asks for what's lacking once room is made, for earlier licenses first" (seed: u64) {
@@ -549,29 +251,6 @@ test "the copies asked for are enough, and no request could do with one fewer" (
   })
 }
 
-// Adds the name to what's `held`, and returns the names to ask for.
-fn ask_for(edit held: Int, name: Int) -> List<Int> {
-  if (singles(name) & ~held) == 0 { return [] }
-  if (singles(name) & held) != 0 {
-    return members[name].flat_map(member => ask_for(edit held, member))
-  }
-
-  held |= singles(name)
-  [name]
-}
-
-// What a license that has the set would have to add, for the uses with these names.
-fn names_to_add(set: Int, used: [Text], names: [Str; 7]) -> Text {
-  if set == everywhere { return "" }
-  if used.has("any") { return "any" }
-
-  var held = set
-  used
-    .flat_map(name => ask_for(edit held, position(name, names)))
-    .map(name => names[name])
-    .join(", ")
-}
-
 test "a request is for the nearest license, and names just what that lacks" (seed: u64) {
   for_agencies(seed, (agency, ledger) => {
     text = agency_report(ledger)
@@ -603,12 +282,6 @@ test "a request is for the nearest license, and names just what that lacks" (see
       expect printed[0] == added[0] and printed[1] == added[1]
     }
   })
-}
-
-fn added_in(asks: [Str], start: Str) -> Str {
-  from asks
-
-  asks.filter_map(each => each.strip_prefix(start)).first() else ""
 }
 
 test "writing out the single names that each license permits changes nothing" (seed: u64) {
@@ -698,60 +371,13 @@ test "the random agencies have each thing that groups bring" {
   expect met.size == 6
 }
 
-// `set` has a bit for each campaign that's chosen, and `text` is the report for those.
-data Client { agency: Agency, set: Int, text: Text, is_cleared: Bool }
-
-fn Client.has_ad(self, at: Int) -> Bool { has_bit(@set, @agency.ads[at].campaign) }
-
 // Returns a client for each set of the agency's three campaigns, but for the empty one.
 fn clients_of(agency: Agency, ledger: Ledger) -> List<Client> {
   plan = plan_for(ledger)
   [1, 2, 3, 4, 5, 6, 7].map(set => {
-    chosen = Chosen.only(Set.of(names_in(set).map(campaign => "C{campaign}")))
+    chosen = Chosen.only(Set.of(bits_in(set).map(campaign => "C{campaign}")))
     shown = excerpt(ledger, plan, chosen)
     Client { agency, set, text: report(shown), is_cleared: shown.is_cleared() }
-  })
-}
-
-fn with_cell(take line: Line, heading: Text, cell: Text) -> Line {
-  line[heading] = cell
-  line
-}
-
-fn Client.cut_requests(self, whole: Str) -> List<Line> {
-  section(whole, "EXTENSIONS TO REQUEST").filter_map(line => {
-    own = placements_of(line).filter(at => @has_ad(at))
-    if own.is_empty() { return none }
-
-    is_shared = placements_of(line).any(at => not @has_ad(at))
-    mark = if is_shared { " (shared with another campaign)" } else { "" }
-    with_cell(line, "placements", "{own.map(at => "P{at}").join(", ")}{mark}")
-  })
-}
-
-fn Client.cut_never_needed(self, whole: Str) -> List<Line> {
-  own_ads = @agency.ads.filter(ad => has_bit(@set, ad.campaign))
-  (requests, shown) = (section(whole, "EXTENSIONS TO REQUEST"), @cut_requests(whole))
-  section(whole, "LICENSES NEVER NEEDED").filter_map(line => {
-    if not own_ads.any(ad => @agency.shows(ad.layout, number(line["picture"]))) { return none }
-
-    is_extended = requests.any(request => request["license"] == line["license"])
-    column: Text = if is_extended { "license" } else { "picture" }
-    if shown.any(request => request[column] == line[column]) { return line }
-    with_cell(
-      line,
-      "why",
-      line["why"].replace("the extension above", "another campaign's extension"),
-    )
-  })
-}
-
-fn Client.cut_print_runs(self, whole: Str) -> List<Line> {
-  section(whole, "PRINT RUNS").filter_map(line => {
-    own = line["campaigns"].split_text("; ")
-      .filter(share => has_bit(@set, number(share.cut(' ').0)))
-    if own.is_empty() { return none }
-    with_cell(line, "campaigns", own.join("; "))
   })
 }
 

@@ -46,6 +46,9 @@ pub data Need { licenses: Int, copies: Int }
 
 pub fn has_bit(set: Int, n: Int) -> Bool { ((set >> n) & 1) == 1 }
 
+// Lists a set of single names, or of campaigns.
+pub fn bits_in(set: Int) -> List<Int> { [0, 1, 2, 3].filter(n => has_bit(set, n)) }
+
 pub fn Agency.shows(self, layout: Int, picture: Int) -> Bool {
   @contents.any(row => {
     row.layout == layout
