@@ -109,3 +109,7 @@ pub fn for_agencies(seed: u64, verify: fn(Agency, Ledger) fails InputError) {
     verify(agency, files_of(agency).cleared())
   }
 }
+
+pub fn is_all_cleared(agency: Agency) -> Bool {
+  files_of(agency).cleared().outcomes.all(outcome => outcome.is_cleared())
+}
