@@ -6,7 +6,7 @@ import ../model/clients { Client }
 import ../model/requests { after_acting, expect_called_for }
 import ../plan { plan_for }
 import ../report { report }
-import ../testing/agencies { for_agencies, is_all_cleared }
+import ../testing/agencies { for_agencies, is_all_cleared, situations_met }
 import ../testing/files { agency_report }
 import ../testing/printed { copies_in, from_license, number, section }
 
@@ -86,32 +86,29 @@ test "acting on a campaign's report clears it, beside all the placements already
 }
 
 test "the random agencies have each way that a client's rows meet another's" {
-  var met = Set<Text>()
-  for seed in 0..10 {
-    for_agencies(u64(seed), (agency, ledger) => {
-      requests = section(agency_report(ledger), "EXTENSIONS TO REQUEST")
-      for client in clients_of(agency, ledger) {
-        for line in section(client.text, "EXTENSIONS TO REQUEST") {
-          if not requests.has(line) { met.add("a shared request") }
-        }
-
-        assigned = section(client.text, "ASSIGNMENTS")
-        for line in section(client.text, "PRINT RUNS") {
-          own = copies_in(from_license(assigned, number(line["license"])))
-          if own < number(line["used"]) { met.add("a shared print run") }
-          if own == 0 { met.add("no copies drawn") }
-        }
-
-        for line in section(client.text, "LICENSES NEVER NEEDED") {
-          if not line["why"].contains("another campaign's") { continue }
-          is_extended = requests.any(request => request["license"] == line["license"])
-          met.add(if is_extended { "kept to be extended" } else { "kept for its copies" })
-        }
+  situations = situations_met(10, (agency, ledger, edit met) => {
+    requests = section(agency_report(ledger), "EXTENSIONS TO REQUEST")
+    for client in clients_of(agency, ledger) {
+      for line in section(client.text, "EXTENSIONS TO REQUEST") {
+        if not requests.has(line) { met.add("a shared request") }
       }
-    })
-  }
 
-  expect met.keys().sorted() == [
+      assigned = section(client.text, "ASSIGNMENTS")
+      for line in section(client.text, "PRINT RUNS") {
+        own = copies_in(from_license(assigned, number(line["license"])))
+        if own < number(line["used"]) { met.add("a shared print run") }
+        if own == 0 { met.add("no copies drawn") }
+      }
+
+      for line in section(client.text, "LICENSES NEVER NEEDED") {
+        if not line["why"].contains("another campaign's") { continue }
+        is_extended = requests.any(request => request["license"] == line["license"])
+        met.add(if is_extended { "kept to be extended" } else { "kept for its copies" })
+      }
+    }
+  })
+
+  expect situations == [
     "a shared print run",
     "a shared request",
     "kept for its copies",

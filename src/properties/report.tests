@@ -3,7 +3,7 @@
 import ../model/agency { Ad, Agency, countries, has_bit, media }
 import ../model/parts { Part, is_permitted_in_pieces, parts_of }
 import ../model/requests { load_in }
-import ../testing/agencies { for_agencies }
+import ../testing/agencies { for_agencies, situations_met }
 import ../testing/agency_files { date_cell, files_of }
 import ../testing/files { agency_report }
 import ../testing/printed { Line, copies_in, from_license, number, of_ad, placements_of, section }
@@ -168,27 +168,23 @@ test "writing out the single names that each license permits changes nothing" (s
   })
 }
 
-// Otherwise the tests above could pass without meeting the lines that are easiest to get wrong.
 test "the random agencies have the rarer kinds of line" {
-  var met = Set<Text>()
-  for seed in 0..30 {
-    for_agencies(u64(seed), (_, ledger) => {
-      for entry in ledger.outcomes.flat_map(outcome => outcome.entries) {
-        if entry.grants.size > 1 { met.add("a shared use") }
-        if entry.use.run.copies == 0 and not entry.is_covered() { met.add("no copies, uncovered") }
-        if entry.use.run.copies == 0 and entry.is_covered() { met.add("no copies, assigned") }
-      }
+  situations = situations_met(30, (_, ledger, edit met) => {
+    for entry in ledger.outcomes.flat_map(outcome => outcome.entries) {
+      if entry.grants.size > 1 { met.add("a shared use") }
+      if entry.use.run.copies == 0 and not entry.is_covered() { met.add("no copies, uncovered") }
+      if entry.use.run.copies == 0 and entry.is_covered() { met.add("no copies, assigned") }
+    }
 
-      for line in section(agency_report(ledger), "EXTENSIONS TO REQUEST") {
-        if placements_of(line).size > 2 { met.add("many placements") }
-        if line["license"] == "(new)" and line["ask for"].cut(';').0.has(',') {
-          met.add("new countries")
-        }
+    for line in section(agency_report(ledger), "EXTENSIONS TO REQUEST") {
+      if placements_of(line).size > 2 { met.add("many placements") }
+      if line["license"] == "(new)" and line["ask for"].cut(';').0.has(',') {
+        met.add("new countries")
       }
-    })
-  }
+    }
+  })
 
-  expect met.keys().sorted() == [
+  expect situations == [
     "a shared use",
     "many placements",
     "new countries",
@@ -198,21 +194,19 @@ test "the random agencies have the rarer kinds of line" {
 }
 
 test "the random agencies have each thing that groups bring" {
-  var met = Set<Text>()
-  for seed in 0..30 {
-    for_agencies(u64(seed), (agency, ledger) => {
-      text = files_of(agency).licenses + agency_report(ledger)
-      for phrase in [
-        "any except", "EU except", "add countries WEST", "add media screens", "split the",
-      ] {
-        if text.contains(phrase) { met.add(phrase) }
-      }
+  situations = situations_met(30, (agency, ledger, edit met) => {
+    text = files_of(agency).licenses + agency_report(ledger)
+    for phrase in [
+      "any except", "EU except", "add countries WEST", "add media screens", "split the",
+    ] {
+      if text.contains(phrase) { met.add(phrase) }
+    }
 
-      if section(text, "ASSIGNMENTS").any(line => line["country"] == "EU") {
-        met.add("EU assigned")
-      }
-    })
-  }
+    if section(text, "ASSIGNMENTS").any(line => line["country"] == "EU") { met.add("EU assigned") }
+  })
 
-  expect met.size == 6
+  expect situations == [
+    "EU assigned", "EU except", "add countries WEST", "add media screens", "any except",
+    "split the",
+  ]
 }

@@ -1,7 +1,7 @@
 // Checks the printed requests against the slow model, on small random agencies.
 import ../model/agency { Ad, Agency, Booking, Bought, Contents, countries, has_bit, media }
 import ../model/requests { after_acting, expect_called_for, load_in, names_to_add }
-import ../testing/agencies { for_agencies, is_all_cleared }
+import ../testing/agencies { for_agencies, is_all_cleared, situations_met }
 import ../testing/agency_files { files_of }
 import ../testing/files { agency_report }
 import ../testing/printed {
@@ -123,31 +123,28 @@ test "a request is for the nearest license, and names just what that lacks" (see
 }
 
 test "the random agencies have the rarer ways of making room" {
-  var met = Set<Text>()
-  for seed in 0..30 {
-    for_agencies(u64(seed), (agency, ledger) => {
-      text = agency_report(ledger)
-      load = load_in(agency, text)
-      (before, after) = (load.lacking_in_place(), load.lacking())
-      for at in 0..after.size {
-        if 0 < after[at] < before[at] { met.add("some room") }
-        if 0 == after[at] < before[at] { met.add("enough room") }
+  situations = situations_met(30, (agency, ledger, edit met) => {
+    text = agency_report(ledger)
+    load = load_in(agency, text)
+    (before, after) = (load.lacking_in_place(), load.lacking())
+    for at in 0..after.size {
+      if 0 < after[at] < before[at] { met.add("some room") }
+      if 0 == after[at] < before[at] { met.add("enough room") }
 
-        var alone = copy before
-        alone[at] = 0
-        if load.shortfall(alone) < after[at] { met.add("room that an earlier request got") }
-      }
+      var alone = copy before
+      alone[at] = 0
+      if load.shortfall(alone) < after[at] { met.add("room that an earlier request got") }
+    }
 
-      if before == after { return }
-      (kept, requests) = (load.licenses_to_keep(text), section(text, "EXTENSIONS TO REQUEST"))
-      for line in section(text, "LICENSES NEVER NEEDED") {
-        at = number(line["license"])
-        if not from_license(requests, at).is_empty() { continue }
-        if has_bit(kept, at) { met.add("a spare license kept") }
-      }
-    })
-  }
+    if before == after { return }
+    (kept, requests) = (load.licenses_to_keep(text), section(text, "EXTENSIONS TO REQUEST"))
+    for line in section(text, "LICENSES NEVER NEEDED") {
+      at = number(line["license"])
+      if not from_license(requests, at).is_empty() { continue }
+      if has_bit(kept, at) { met.add("a spare license kept") }
+    }
+  })
 
-  expect met.keys().sorted()
+  expect situations
     == ["a spare license kept", "enough room", "room that an earlier request got", "some room"]
 }

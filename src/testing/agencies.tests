@@ -113,3 +113,14 @@ pub fn for_agencies(seed: u64, verify: fn(Agency, Ledger) fails InputError) {
 pub fn is_all_cleared(agency: Agency) -> Bool {
   files_of(agency).cleared().outcomes.all(outcome => outcome.is_cleared())
 }
+
+// Returns, in sorted order, all the situations that `note` finds in the agencies of that many
+// seeds. A test could otherwise pass without ever meeting the ones that are easiest to get wrong.
+pub fn situations_met(seeds: Int, note: fn(Agency, Ledger, edit Set<Text>)) -> List<Text> {
+  var met = Set<Text>()
+  for seed in 0..seeds {
+    for_agencies(u64(seed), (agency, ledger) => note(agency, ledger, edit met))
+  }
+
+  met.keys().sorted()
+}
