@@ -3,7 +3,7 @@
 import ./catalog { Catalog }
 import ./ledger { Ledger, Outcome }
 import ./plan { Plan }
-import ./reasons { Unneeded, WhyUnneeded, unneeded_with_reasons }
+import ./reasons { Unneeded, WhyUnneeded, with_reasons }
 import ./requests { Request }
 import ./terms { Copies, License }
 
@@ -118,8 +118,8 @@ pub fn excerpt(ledger: Ledger, plan: Plan, chosen: Chosen) -> Excerpt {
     :only(_) => naming_only(plan.requests, Set.of(outcomes.map(outcome => outcome.placement.id)))
   }
 
-  never_needed =
-    with_advice(ledger.catalog, unneeded_to_show(ledger, chosen, outcomes), plan, requests)
+  unneeded = with_reasons(ledger, unneeded_to_show(ledger, chosen, outcomes))
+  never_needed = with_advice(ledger.catalog, unneeded, plan, requests)
   print_runs = print_runs_of(ledger, outcomes)
   Excerpt { catalog: ledger.catalog, outcomes, requests, never_needed, print_runs }
 }
@@ -141,12 +141,12 @@ fn naming_only(requests: [Request], ids: Set<Text>) -> List<ShownRequest> {
 
 // A client sees just the licenses for its own pictures. The agency also sees those for pictures
 // that are in no placement.
-fn unneeded_to_show(ledger: Ledger, chosen: Chosen, outcomes: [read Outcome]) -> List<Unneeded> {
-  unneeded = unneeded_with_reasons(ledger)
+fn unneeded_to_show(ledger: Ledger, chosen: Chosen, outcomes: [read Outcome]) -> List<Size> {
+  unneeded = ledger.unneeded_licenses()
   if chosen is :all { return unneeded }
 
   pictures = Set.of(outcomes.flat_map(outcome => outcome.placement.pictures.map(each => each.id)))
-  unneeded.filter(each => pictures.has(ledger.catalog.licenses[each.license].picture))
+  unneeded.filter(at => pictures.has(ledger.catalog.licenses[at].picture))
 }
 
 // Returns the licenses to keep for a request that's shown. That's a license's own request if it has

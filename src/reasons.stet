@@ -23,8 +23,8 @@ pub type WhyUnneeded = covered_by_others | permits_no_use | picture_not_placed
 // `license` is a position in the catalog.
 pub data Unneeded { license: Size, why: WhyUnneeded }
 
-// Whether a license is needed, and why not, depends on the whole agency's uses.
-pub fn unneeded_with_reasons(ledger: Ledger) -> List<Unneeded> {
+// Takes licenses that were never needed. Why not depends on the whole agency's uses.
+pub fn with_reasons(ledger: Ledger, unneeded: [Size]) -> List<Unneeded> {
   var placed_pictures = Set<Text>(), usable_licenses = Set<Size>()
   for outcome in ledger.outcomes {
     for entry in outcome.entries {
@@ -33,7 +33,7 @@ pub fn unneeded_with_reasons(ledger: Ledger) -> List<Unneeded> {
     }
   }
 
-  ledger.unneeded_licenses().map(license => {
+  unneeded.map(license => {
     why: WhyUnneeded = if usable_licenses.has(license) {
       :covered_by_others
     } else if placed_pictures.has(ledger.catalog.licenses[license].picture) {

@@ -34,10 +34,16 @@ pub fn says_except(cell: Str) -> Bool { split_at_except(cell).size > 1 }
 // Returns the names before and after a cell's "except", as they were typed.
 pub fn read_lists(row: Row, column: Str) -> (List<Text>, List<Text>) {
   cell = read_list_cell(row, column)
-  match split_at_except(cell).map(list => names_in(list)) {
-    [listed] => (listed, [])
-    [[], _] | [_, []] => fail row.error("\"except\" needs a list of {column} on each side")
-    [listed, excepted] => (listed, excepted)
+  match split_at_except(cell) {
+    [list] => (names_in(list), [])
+    [before, after] => {
+      (listed, excepted) = (names_in(before), names_in(after))
+      if listed.is_empty() or excepted.is_empty() {
+        fail row.error("\"except\" needs a list of {column} on each side")
+      }
+
+      (listed, excepted)
+    }
     else => fail row.error("the {column} cell says \"except\" more than once")
   }
 }
