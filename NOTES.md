@@ -49,7 +49,7 @@ These are the ones that neither SPEC.md nor README.md gives.
   where the row starts.
 - Ids have to match exactly. Two of one kind count as two spellings if they'd match as countries,
   whichever files they're in, and the message has both.
-- A layout's rows add up. So do a placement's, even if two are the same.
+- A placement's rows add up, even if two are the same.
 - Countries and media each have their own names, and a group's kind may be in any case. EU includes DE
   only if the groups file says so.
 - `except` is a word of its own when spaces, semicolons or the cell's ends are on both sides of it.
@@ -102,7 +102,7 @@ These are the ones that neither SPEC.md nor README.md gives.
 - A client's report has the requests that name one of its placements, the licenses never needed whose
   pictures are in them, and the print runs that they're assigned to, even for 0 copies. A shared request
   is marked once, however many campaigns share it.
-- In a client's report, a license is kept "for another campaign's extension" if its own request isn't
-  shown or, when it has none, if no request for its picture is.
+- A license stays marked "keep it" in a client's report. That's "for another campaign's extension" if
+  its own request isn't shown or, when it has none, if no request for its picture is.
 - Once the files have been read with no mistake, all the chosen names that no placement has are
   reported together, in sorted order.
