@@ -1,5 +1,5 @@
-import ./testing/samples { catalog_of, license, placement, run }
 import ./terms { License, Run }
+import ./testing/samples { catalog_of, license, placement, run }
 
 // The copies that each placement is short of, or none for one that's cleared.
 fn shortfalls(licenses: List<License>, placements: List<Placement>) -> List<Int?> {

@@ -1,5 +1,5 @@
-import ./testing/samples { catalog_of, license, picture, placement, run }
 import ./terms { License }
+import ./testing/samples { catalog_of, license, picture, placement, run }
 
 // Describes each part by its days, its copies and its licenses.
 fn parts_of(licenses: List<License>, whole: Run) -> List<Text> {

@@ -1,7 +1,7 @@
 import sim
 import tasks
-import ./testing/samples { catalog_of, license, picture, placement, run }
 import ./terms { Run }
+import ./testing/samples { catalog_of, license, picture, placement, run }
 
 fn outcome(part: Run, grants: List<Grant>) -> Outcome {
   use = Use { picture: picture("beach"), row: 0, run: part, licenses: [0] }

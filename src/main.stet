@@ -11,10 +11,10 @@ import ./input/groups_file { read_groups }
 import ./input/layouts_file { read_layouts }
 import ./input/licenses_file { read_licenses }
 import ./input/placements_file { read_placements }
+import ./input/sheet { InputError }
 import ./ledger { Ledger }
 import ./plan { plan_for }
 import ./report { report }
-import ./input/sheet { InputError }
 
 // Matches advertising placements to picture licenses. Exits with 1 if any isn't cleared.
 data Options {

@@ -1,7 +1,7 @@
 import ./clearance { clear }
 import ./groups { Selection }
-import ./testing/samples { catalog_of, groups_of, license, placement, run }
 import ./terms { any_name }
+import ./testing/samples { catalog_of, groups_of, license, placement, run }
 
 // The licenses to ask for, with the positions of those that they replace.
 fn asked(licenses: List<License>, runs: List<Run>) -> List<(Size?, License)> {

@@ -1,6 +1,6 @@
 import ./groups { GroupsByKind, Selection }
-import ./testing/samples { groups_of, license, run }
 import ./terms { License }
+import ./testing/samples { groups_of, license, run }
 
 fn known() -> GroupsByKind {
   GroupsByKind {
